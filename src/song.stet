@@ -1,0 +1,152 @@
+// Reads a written song. README.md describes the notation.
+import ./machine { Machine }
+import ./pitch { Hertz }
+
+pub type Count = Int where it >= 1
+
+// A note is a slide that goes nowhere.
+pub type Sound =
+  | pause
+  | slide(from: Hertz, to: Hertz)
+  | trill(from: Hertz, to: Hertz, shakes: Count)
+
+pub data Gesture { sound: Sound, ms: Count }
+pub data Line { number: Int, times: Count, gestures: List<Gesture> }
+pub data Phrase { name: Text, line_number: Int, lines: List<Line> }
+pub data Song { machine: Machine, phrases: List<Phrase> }
+
+pub type Mistake =
+  | unknown_word(Text)
+  | wrong_form(Text)
+  | bad_pitch(Text)
+  | bad_count(Text)
+  | bad_setting(name: Text, low: Int, high: Int)
+  | late_setting
+  | repeated_setting
+  | missing_gesture
+  | outside_phrase
+  | empty_phrase
+  | no_phrases
+
+pub data BadLine { number: Int, mistake: Mistake }
+
+pub fn Mistake.message(self) -> Text {
+  match self {
+    :unknown_word(word) => "expected note, slide, trill or pause, but found \"{word}\""
+    :wrong_form(form) => "expected \"{form}\""
+    :bad_pitch(word) => "expected a pitch such as C7, F#7 or 2500, but found \"{word}\""
+    :bad_count(word) => "expected a whole number above 0, but found \"{word}\""
+    :bad_setting(name, low, high) => "{name} takes one whole number, from {low} to {high}"
+    :late_setting => "settings have to come before the first phrase"
+    :repeated_setting => "this setting was already given"
+    :missing_gesture => "a note, slide, trill or pause is missing"
+    :outside_phrase => "expected \"phrase NAME\" before this line"
+    :empty_phrase => "this phrase is empty"
+    :no_phrases => "the song has no phrases"
+  }
+}
+
+table Setting | low: Int               | high: Int {
+  tracks      | 1                      | machine.max_tracks
+  step        | 1                      | machine.max_step_ms
+  shift       | 1                      | machine.max_shift_steps
+  climb       | 1                      | 255
+  fall        | 1                      | 255
+  bellows     | machine.min_bellows_ml | machine.max_bellows_ml
+}
+
+pub fn parse(text: Str) -> Song {
+  var song = Song { machine: Machine {}, phrases: [] }, given = List<Setting>()
+  for index, line in text.trim_prefix("\u{feff}").lines() {
+    number = index + 1
+    song.add_line(number, without_comment(line), edit given) catch mistake {
+      fail BadLine { number, mistake }
+    }
+  }
+
+  if song.phrases.is_empty() { fail BadLine { number: 1, mistake: :no_phrases } }
+  if song.phrases.first_where(phrase => phrase.lines.is_empty()) is some(empty) {
+    fail BadLine { number: empty.line_number, mistake: :empty_phrase }
+  }
+
+  song
+}
+
+// A comment's # begins a word, unlike the one in F#7.
+fn without_comment(line: Str) -> Str {
+  for at, byte in line.bytes {
+    if byte == '#' and (at == 0 or line[at - 1].is_space()) { return line[..at] }
+  }
+
+  line
+}
+
+fn Song.add_line(edit self, number: Int, line: Str, edit given: List<Setting>) {
+  words = line.words().list()
+  first = words.first() else return
+  if Setting.from_name(first) is some(setting) {
+    if not @phrases.is_empty() { fail Mistake.late_setting }
+    if given.has(setting) { fail Mistake.repeated_setting }
+    given.push(setting)
+    set(edit @machine, setting, words[1..])
+  } else if first == "phrase" {
+    if words.size == 1 { fail Mistake.wrong_form("phrase NAME") }
+    @phrases.push(Phrase { name: words[1..].join(" "), line_number: number, lines: [] })
+  } else {
+    parsed = parse_gestures(number, line, first)
+    if @phrases.is_empty() { fail Mistake.outside_phrase }
+    @phrases[@phrases.size - 1].lines.push(parsed)
+  }
+}
+
+fn set(edit settings: Machine, setting: Setting, words: [Str]) {
+  mistake = Mistake.bad_setting(setting.name, setting.low, setting.high)
+  [word] = words else fail mistake
+  value = word.to_int() else fail mistake
+  if value < setting.low or value > setting.high { fail mistake }
+
+  match setting {
+    :tracks => settings.tracks = value
+    :step => settings.step_ms = value
+    :shift => settings.shift_steps = value
+    :climb => settings.follower.climb = value
+    :fall => settings.follower.fall = value
+    :bellows => settings.bellows_ml = value
+  }
+}
+
+// Reads a line such as "3x slide G7 C7 40, pause 30".
+fn parse_gestures(number: Int, line: Str, first_word: Str) -> Line {
+  var times: Count = 1, rest = line
+  if first_word[0].is_digit() and first_word.strip_suffix("x") is some(digits) {
+    times = parse_count(digits)
+    rest = line.trim_start().trim_prefix(first_word)
+  }
+
+  Line { number, times, gestures: rest.split(',').map(part => parse_gesture(part.words().list())) }
+}
+
+fn parse_gesture(words: [Str]) -> Gesture {
+  (sound, ms) = match words {
+    ["pause", ms] => (Sound.pause, ms)
+    ["note", held, ms] => (Sound.slide(parse_pitch(held), parse_pitch(held)), ms)
+    ["slide", from, to, ms] => (Sound.slide(parse_pitch(from), parse_pitch(to)), ms)
+    ["trill", from, to, ms, shakes] =>
+      (Sound.trill(parse_pitch(from), parse_pitch(to), parse_count(shakes)), ms)
+    ["pause", ..] => fail Mistake.wrong_form("pause MS")
+    ["note", ..] => fail Mistake.wrong_form("note PITCH MS")
+    ["slide", ..] => fail Mistake.wrong_form("slide FROM TO MS")
+    ["trill", ..] => fail Mistake.wrong_form("trill FROM TO MS SHAKES")
+    [word, ..] => fail Mistake.unknown_word(word)
+    [] => fail Mistake.missing_gesture
+  }
+
+  Gesture { sound, ms: parse_count(ms) }
+}
+
+fn parse_pitch(word: Str) -> Hertz { pitch.parse(word) else fail Mistake.bad_pitch(word) }
+
+fn parse_count(word: Str) -> Count {
+  number = word.to_int() else fail Mistake.bad_count(word)
+  Count.of(number) else fail Mistake.bad_count(word)
+}

@@ -1,0 +1,70 @@
+import ./follower { Follower }
+
+test "each gesture, with repeats and comments" {
+  song = parse("""
+    # A test.
+    phrase first call  # It's short.
+      note F#7 120
+      3x slide C7 2500 40, pause 30
+
+    phrase second
+      trill A6 A7 400 8
+    """)
+
+  expect song.machine == Machine {}
+  expect song.phrases.map(phrase => phrase.name) == ["first call", "second"]
+  expect song.phrases[0].lines == [
+    Line { number: 3, times: 1, gestures: [Gesture { sound: :slide(2960, 2960), ms: 120 }] },
+    Line {
+      number: 4,
+      times: 3,
+      gestures: [Gesture { sound: :slide(2093, 2500), ms: 40 }, Gesture { sound: :pause, ms: 30 }],
+    },
+  ]
+  expect song.phrases[1].lines[0].gestures == [Gesture { sound: :trill(1760, 3520, 8), ms: 400 }]
+}
+
+test "each setting" {
+  song = parse("tracks 3\nstep 4\nshift 5\nclimb 6\nfall 7\nbellows 8\nphrase a\npause 9")
+  expect song.machine == Machine {
+    tracks: 3,
+    step_ms: 4,
+    shift_steps: 5,
+    follower: Follower { climb: 6, fall: 7 },
+    bellows_ml: 8,
+  }
+}
+
+test "a byte-order mark and CR LF change nothing" {
+  expect parse("\u{feff}phrase a\r\npause 9\r\n") == parse("phrase a\npause 9")
+}
+
+fn complaint(text: Str) -> Text {
+  _ = parse(text) catch bad { return "{bad.number}: {bad.mistake.message()}" }
+  "none"
+}
+
+test "each mistake names its line" {
+  expect complaint("") == "1: the song has no phrases"
+  expect complaint("\nphrase a\nphrase b\npause 5") == "2: this phrase is empty"
+  expect complaint("pause 5") == `1: expected "phrase NAME" before this line`
+  expect complaint("phrase") == `1: expected "phrase NAME"`
+  expect complaint("phrase a\nhoot 5")
+    == `2: expected note, slide, trill or pause, but found "hoot"`
+  expect complaint("phrase a\nslide C7 5") == `2: expected "slide FROM TO MS"`
+  expect complaint("phrase a\nnote H7 5")
+    == `2: expected a pitch such as C7, F#7 or 2500, but found "H7"`
+  expect complaint("phrase a\n{each("pause 0", "0x pause 5", "trill C7 D7 50 0")}")
+    == `2: expected a whole number above 0, but found "0"`
+  expect complaint("phrase a\n{each("pause 5,", "3x")}")
+    == "2: a note, slide, trill or pause is missing"
+  expect complaint(each("step 0", "step 21", "step", "step 1 2", "step x"))
+    == "1: step takes one whole number, from 1 to 20"
+  expect complaint("step 4\nstep 4") == "2: this setting was already given"
+  expect complaint("phrase a\nstep 4") == "2: settings have to come before the first phrase"
+}
+
+test "no text makes it panic" (text: Text) {
+  _ = complaint(text)
+  _ = complaint("phrase a\n{text}")
+}
