@@ -50,8 +50,6 @@ pub type Profile { pub readonly follower: Follower, pub readonly heights: List<H
   claim @heights.size > 0
   claim every i in 1..@heights.size { rides(@follower, @heights[i - 1], @heights[i]) }
 
-pub data TooSteep { steps_needed: Size }
-
 pub fn Profile.new(follower: Follower, start: Height) -> Profile {
   Profile { follower, heights: [start] }
 }
@@ -60,19 +58,13 @@ pub fn Profile.steps(self) -> Size { @heights.size - 1 }
 
 pub fn Profile.last(self) -> Height { @heights[@heights.size - 1] }
 
-// Adds an even ramp, or fails if the follower couldn't ride any ramp of that length.
+// Adds an even ramp.
 pub fn Profile.ramp_to(edit self, to: Height, steps: Size) {
-  claim fails == (steps < @follower.steps_needed((old self).last(), to))
-  claim if succeeds {
-    @heights.size == (old @heights).size + steps and @last() == to
-  }
-
+  require steps >= @follower.steps_needed(@last(), to)
+  claim @heights.size == (old @heights).size + steps and @last() == to
   claim @heights[..(old @heights).size] == old @heights
 
   from = @last()
-  steps_needed = @follower.steps_needed(from, to)
-  if steps < steps_needed { fail TooSteep { steps_needed } }
-
   for step in 0..steps {
     invariant @heights.size == (old @heights).size + step
     invariant @heights[@heights.size - 1]

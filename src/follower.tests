@@ -11,10 +11,3 @@ test "ramps are even, and join end to end" {
   profile.ramp_to(0, 2)
   expect profile.heights == [10, 20, 30, 40, 40, 20, 0]
 }
-
-test "a ramp that's too steep is refused, with the steps that it needs" {
-  var profile = Profile(brass, 0)
-  expect profile.ramp_to(46, 3) fails TooSteep { steps_needed: 4 }
-  expect profile.ramp_to(1, 0) fails TooSteep { steps_needed: 1 }
-  expect profile.heights == [0]
-}

@@ -15,12 +15,34 @@ pub data Line { number: Int, times: Count, gestures: List<Gesture> }
 pub data Phrase { name: Text, line_number: Int, lines: List<Line> }
 pub data Song { machine: Machine, phrases: List<Phrase> }
 
+pub fn Sound.kind(self) -> Str {
+  match self {
+    :pause => "pause"
+    :slide(from, to) => if from == to { "note" } else { "slide" }
+    :trill(_, _, _) => "trill"
+  }
+}
+
+// Counts down from the limit, since a phrase's own length may be too large for an Int.
+pub fn Phrase.ends_within(self, limit_ms: Size) -> Bool {
+  var left = limit_ms
+  for line in @lines {
+    for gesture in line.gestures {
+      if gesture.ms > left / line.times { return false }
+      left -= gesture.ms * line.times
+    }
+  }
+
+  true
+}
+
 pub type Mistake =
   | unknown_word(Text)
   | wrong_form(Text)
   | bad_pitch(Text)
   | bad_count(Text)
   | bad_setting(name: Text, low: Int, high: Int)
+  | too_many_shakes
   | late_setting
   | repeated_setting
   | missing_gesture
@@ -37,6 +59,7 @@ pub fn Mistake.message(self) -> Text {
     :bad_pitch(word) => "expected a pitch such as C7, F#7 or 2500, but found \"{word}\""
     :bad_count(word) => "expected a whole number above 0, but found \"{word}\""
     :bad_setting(name, low, high) => "{name} takes one whole number, from {low} to {high}"
+    :too_many_shakes => "a trill can't have more shakes than milliseconds"
     :late_setting => "settings have to come before the first phrase"
     :repeated_setting => "this setting was already given"
     :missing_gesture => "a note, slide, trill or pause is missing"
@@ -141,7 +164,9 @@ fn parse_gesture(words: [Str]) -> Gesture {
     [] => fail Mistake.missing_gesture
   }
 
-  Gesture { sound, ms: parse_count(ms) }
+  length = parse_count(ms)
+  if sound is :trill(_, _, shakes) and shakes > length { fail Mistake.too_many_shakes }
+  Gesture { sound, ms: length }
 }
 
 fn parse_pitch(word: Str) -> Hertz { pitch.parse(word) else fail Mistake.bad_pitch(word) }

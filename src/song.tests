@@ -60,6 +60,8 @@ test "each mistake names its line" {
     == "2: a note, slide, trill or pause is missing"
   expect complaint(each("step 0", "step 21", "step", "step 1 2", "step x"))
     == "1: step takes one whole number, from 1 to 20"
+  expect complaint("phrase a\ntrill C7 D7 8 400")
+    == "2: a trill can't have more shakes than milliseconds"
   expect complaint("step 4\nstep 4") == "2: this setting was already given"
   expect complaint("phrase a\nstep 4") == "2: settings have to come before the first phrase"
 }

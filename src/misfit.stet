@@ -1,0 +1,26 @@
+// The reasons that a phrase, though it's properly written, can't be played in its place.
+import ./machine
+import ./pitch
+
+pub type Reason =
+  | out_of_range(hertz: Int)
+  | too_brief(gesture: Text, needed_ms: Int)
+  | past_largest_box
+
+pub data Misfit { phrase: Text, line_number: Int, reason: Reason }
+pub data Impossible { misfits: List<Misfit> }
+
+pub fn Reason.message(self) -> Text {
+  match self {
+    :out_of_range(hertz) =>
+      "{hertz} Hz is outside the whistle's range of {pitch.lowest} to {pitch.highest} Hz (C6 to C8)"
+    :too_brief(gesture, needed_ms) => "the followers need {needed_ms} ms for this {gesture}"
+    :past_largest_box => "it would end after the last of even {machine.max_tracks} tracks"
+  }
+}
+
+pub fn refuse_if_any(take misfits: List<Misfit>) {
+  claim fails == (not (old misfits).is_empty())
+
+  if not misfits.is_empty() { fail Impossible { misfits } }
+}

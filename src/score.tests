@@ -1,0 +1,57 @@
+import ./misfit { Impossible }
+
+fn score_of(text: Str) -> Score { arrange(song.parse(text)) }
+
+fn misfits_in(text: Str) -> List<(Int, Reason)> {
+  _ = score_of(text) catch Impossible(impossible) {
+    return impossible.misfits.map(each_one => (each_one.line_number, each_one.reason))
+  }
+
+  []
+}
+
+test "pauses that touch are one silence, even across phrases" {
+  score = score_of("phrase a\nnote C7 50, pause 20\nphrase b\npause 30, trill C7 D7 100 2")
+  expect score.cues == [
+    Cue { stroke: Stroke { from: 170, to: 170, legs: 1 }, steps: 10 },
+    Cue { stroke: none, steps: 10 },
+    Cue { stroke: Stroke { from: 170, to: 189, legs: 4 }, steps: 20 },
+  ]
+  expect score.places.map(place => (place.start, place.end)) == [(0, 14), (14, 40)]
+}
+
+test "rounding doesn't make a later phrase drift" {
+  score = score_of("phrase a\n1000x note C7 12, pause 12\nphrase b\nnote C7 50")
+  expect score.places[1].start * 5 == 24_000
+}
+
+test "a gesture that's too brief says how long it needs, and that's enough" {
+  (gesture, kind, needed_ms) = each(
+    ("slide C6 C8 MS", "slide", 85),
+    ("slide C8 C6 MS", "slide", 35),
+    ("note C7 MS", "note", 10),
+    ("trill G7 C7 MS 3", "trill", 120),
+    ("note C6 MS, note C7 10", "note", 65),
+    ("note C6 10, pause MS, note C7 10", "pause", 60),
+  )
+
+  expect misfits_in("phrase a\n{gesture.replace("MS", "{needed_ms - 5}")}")
+    == [(2, :too_brief(kind, needed_ms))]
+  expect misfits_in("phrase a\n{gesture.replace("MS", "{needed_ms}")}") == []
+}
+
+test "a pause isn't rounded away" {
+  expect misfits_in("phrase a\nnote C7 50, pause 2, note C7 50") == [(2, :too_brief("pause", 5))]
+}
+
+test "every impossible line is reported, once" {
+  expect misfits_in("phrase a\n9x slide C7 D8 50\nnote C7 50\nphrase b\nnote C7 1\nnote B5 50")
+    == [(2, :out_of_range(4699)), (5, :too_brief("note", 10)), (6, :out_of_range(988))]
+}
+
+test "a song that no box could hold is refused before it's expanded" {
+  huge = Int.max_value()
+  line = each("{huge}x pause {huge}", "trill C7 D7 {huge} {huge}", "pause 460791")
+  expect misfits_in("phrase a\npause 10\nphrase b\n{line}\nphrase c\npause 5")
+    == [(3, :past_largest_box), (5, :past_largest_box)]
+}
