@@ -1,0 +1,75 @@
+// The whole song as two long strips, one for the piston and one for the air valve. The cams are
+// cut from these.
+import ./follower { Follower, Height, Profile }
+import ./score { Cue, Stroke }
+
+// The valve is shut at a height of 0, and wide open at this one.
+pub const valve_open: Height = 45
+
+pub type Tape { pub readonly piston: Profile, pub readonly valve: Profile }
+  claim @piston.heights.size == @valve.heights.size
+  claim @piston.follower == @valve.follower
+
+pub fn Tape.steps(self) -> Size { @piston.steps() }
+
+pub fn unroll(cues: [Cue], lever: Follower) -> Tape {
+  claim result.piston.follower == lever
+
+  piston = piston_profile(cues, lever)
+  valve = valve_profile(cues, lever)
+  if piston.steps() != valve.steps() { panic("both profiles follow the same cues") }
+  Tape { piston, valve }
+}
+
+fn piston_profile(cues: [Cue], lever: Follower) -> Profile {
+  claim result.follower == lever
+
+  first_sound = cues.first_where(cue => cue.stroke is not none)?.stroke
+  var piston = Profile(lever, first_sound?.from else 0)
+  for at, cue in cues {
+    next = cues.get(at + 1)?.stroke
+    var steps_left = cue.steps
+    if cue.stroke is some(stroke) {
+      steps_left = stroke.slur_steps(next, lever)
+      add_stroke(edit piston, stroke, cue.steps - steps_left)
+    }
+
+    // A pause or a slur takes the piston to where the next sound starts.
+    piston.ramp_to(next?.from else piston.last(), steps_left)
+  }
+
+  piston
+}
+
+fn add_stroke(edit piston: Profile, stroke: Stroke, steps: Size) {
+  for leg in 1..=stroke.legs {
+    leg_steps = steps * leg / stroke.legs - steps * (leg - 1) / stroke.legs
+    piston.ramp_to(stroke.height_after(leg), leg_steps)
+  }
+}
+
+// Sounds that touch are sung in one breath of air, without shutting the valve.
+fn valve_profile(cues: [Cue], lever: Follower) -> Profile {
+  claim result.follower == lever
+
+  var valve = Profile(lever, 0)
+  for run in cues.chunks_by(cue => cue.stroke is none) {
+    steps = run.sum(cue => cue.steps)
+    if run[0].stroke is none { valve.ramp_to(0, steps) } else { add_chirp(edit valve, steps) }
+  }
+
+  valve
+}
+
+// Opens the valve and shuts it again. A very short chirp leaves no time to open it all the way.
+fn add_chirp(edit valve: Profile, steps: Size) {
+  lever = valve.follower
+  var peak = valve_open
+  while lever.steps_needed(0, peak) + lever.steps_needed(peak, 0) > steps { peak -= 1 }
+
+  opening = lever.steps_needed(0, peak)
+  shutting = lever.steps_needed(peak, 0)
+  valve.ramp_to(peak, opening)
+  valve.ramp_to(peak, steps - opening - shutting)
+  valve.ramp_to(0, shutting)
+}

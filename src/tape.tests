@@ -1,0 +1,74 @@
+import ./machine { StepMs }
+import ./misfit { Impossible }
+import ./pitch
+import ./samples { Part, tape_of }
+
+test "a slide, a pause and a note, worked by hand" {
+  strips = tape_of("phrase a\npause 5, slide C7 D7 30, pause 10, note C7 15")
+  expect strips.piston.heights == [170, 170, 173, 176, 179, 182, 185, 189, 180, 170, 170, 170, 170]
+  expect strips.valve.heights == [0, 0, 15, 30, 45, 45, 23, 0, 0, 0, 15, 30, 0]
+}
+
+test "a trill goes up and back for each shake" {
+  expect tape_of("phrase a\ntrill C7 D7 40 2").piston.heights
+    == [170, 179, 189, 180, 170, 179, 189, 180, 170]
+}
+
+test "notes that touch are slurred, and the second starts on time" {
+  strips = tape_of("phrase a\nnote C7 20, note D7 15")
+  expect strips.piston.heights == [170, 170, 170, 179, 189, 189, 189, 189]
+  expect strips.valve.heights == [0, 15, 30, 45, 45, 45, 23, 0]
+}
+
+test "a song of silence" {
+  expect tape_of("phrase a\npause 10").valve.heights == [0, 0, 0]
+}
+
+fn has_in_order(heights: [Height], pitches: [Int]) -> Bool {
+  var at = 0
+  for hertz in pitches {
+    at += heights[at..].find(pitch.height_of(hertz) else return false) else return false
+  }
+
+  true
+}
+
+// This is worked out from the written times alone.
+test "every part sounds when and as it's written, or is refused" (
+  parts: List<Part>,
+  step_ms: StepMs,
+  lever: Follower?,
+) {
+  settings = if lever is some(given) { "climb {given.climb}\nfall {given.fall}\n" } else { "" }
+  strips = tape_of("step {step_ms}\n{settings}{samples.text_of(parts)}") catch e {
+    expect e is Impossible(_)
+    return
+  }
+
+  var now_ms = 0
+  for index, part in parts {
+    start = (2 * now_ms + step_ms) / (2 * step_ms)
+    now_ms += part.ms()
+    end = (2 * now_ms + step_ms) / (2 * step_ms)
+
+    pitches: List<Int> = match part {
+      :pause(_) => []
+      :note(held, _) => [held]
+      :slide(from, to, _) => [from, to]
+      :trill(from, to, _, shakes) => List.filled_by(2 * shakes + 1, i => [from, to][i % 2])
+    }
+
+    if pitches.is_empty() {
+      expect strips.valve.heights[start..end + 1].all(height => height == 0)
+    } else {
+      expect strips.valve.heights[start + 1..end].all(height => height > 0)
+      expect strips.piston.heights[start] == pitch.height_of(pitches[0])
+      expect has_in_order(strips.piston.heights[start..end + 1], pitches)
+      if index + 1 < parts.size and parts[index + 1] is not :pause(_) {
+        expect strips.valve.heights[end] > 0
+      }
+    }
+  }
+
+  expect strips.steps() == (2 * (now_ms + 20) + step_ms) / (2 * step_ms)
+}
