@@ -6,6 +6,8 @@ pub type Reason =
   | out_of_range(hertz: Int)
   | too_brief(gesture: Text, needed_ms: Int)
   | past_largest_box
+  | no_pause(from_ms: Int, to_ms: Int, shift_ms: Int)
+  | out_of_tracks(needed: Int, available: Int)
 
 pub data Misfit { phrase: Text, line_number: Int, reason: Reason }
 pub data Impossible { misfits: List<Misfit> }
@@ -16,6 +18,9 @@ pub fn Reason.message(self) -> Text {
       "{hertz} Hz is outside the whistle's range of {pitch.lowest} to {pitch.highest} Hz (C6 to C8)"
     :too_brief(gesture, needed_ms) => "the followers need {needed_ms} ms for this {gesture}"
     :past_largest_box => "it would end after the last of even {machine.max_tracks} tracks"
+    :no_pause(from_ms, to_ms, shift_ms) => "no track can hold all of {from_ms} to {to_ms} ms, which has no {shift_ms} ms pause to change in"
+    :out_of_tracks(needed, available) =>
+      "the song needs {needed} tracks, and the box has {available}"
   }
 }
 

@@ -8,6 +8,10 @@ import ./song { Song, Sound }
 // Where a phrase starts and ends, in steps from the start of the song.
 pub data Place { name: Text, line_number: Int, start: Size, end: Size }
 
+pub fn Place.misfit(self, take reason: Reason) -> Misfit {
+  Misfit { phrase: @name, line_number: @line_number, reason }
+}
+
 // The piston goes back and forth between two heights, in legs of equal length. A slide has one leg.
 pub data Stroke { from: Height, to: Height, legs: Size }
 

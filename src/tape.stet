@@ -1,6 +1,7 @@
 // The whole song as two long strips, one for the piston and one for the air valve. The cams are
 // cut from these.
 import ./follower { Follower, Height, Profile }
+import ./machine { steps_per_turn }
 import ./score { Cue, Stroke }
 
 // The valve is shut at a height of 0, and wide open at this one.
@@ -11,6 +12,18 @@ pub type Tape { pub readonly piston: Profile, pub readonly valve: Profile }
   claim @piston.follower == @valve.follower
 
 pub fn Tape.steps(self) -> Size { @piston.steps() }
+
+// The stretch of the tape that one track plays, including the heights at both ends.
+pub data Span { start: Size, end: Size }
+
+// A cam is a wheel, so the part that the song doesn't use has to lead back to where it began.
+pub fn Tape.fits_one_turn(self, span: Span) -> Bool {
+  require span.start <= span.end < @piston.heights.size
+
+  spare_steps = steps_per_turn - (span.end - span.start)
+  heights = @piston.heights
+  spare_steps >= max(1, @piston.follower.steps_needed(heights[span.end], heights[span.start]))
+}
 
 pub fn unroll(cues: [Cue], lever: Follower) -> Tape {
   claim result.piston.follower == lever
