@@ -74,3 +74,10 @@ pub fn Profile.ramp_to(edit self, to: Height, steps: Size) {
     @heights.push(ramp_height(from, to, steps, step + 1))
   }
 }
+
+// Returns the profile between two steps, including the heights at both.
+pub fn Profile.part(self, start: Size, end: Size) -> Profile {
+  require start <= end < @heights.size
+
+  Profile { follower: @follower, heights: copy @heights[start..end + 1] }
+}

@@ -1,0 +1,113 @@
+// The stack of cams, as it would be cut. Step s of the song is at s % 360 degrees on its track.
+import ./follower { Follower, Height, Profile, rides }
+import ./machine { ShiftSteps, steps_per_turn }
+import ./tape { Span, Tape }
+
+// A height for each degree.
+pub type Cam = List<Height> where it.size == steps_per_turn
+
+pub data Track { span: Span, piston: Cam, valve: Cam }
+
+// The follower can ride the whole way round, including from 359 degrees back to 0.
+spec fn rides_round(lever: Follower, cam: [Height]) -> Bool {
+  every angle in 0..360 { rides(lever, cam[angle], cam[(angle + 1) % 360]) }
+}
+
+// For a whole shift, both valve cams are shut and the two piston cams are level with each other.
+spec fn is_quiet_change(from: Track, to: Track, shift: Int) -> Bool {
+  to.span.start + shift == from.span.end and every step in to.span.start..=from.span.end {
+    from.valve[step % 360] == 0
+      and to.valve[step % 360] == 0
+      and from.piston[step % 360] == to.piston[step % 360]
+  }
+}
+
+spec fn carries(cam: [Height], strip: Profile, span: Span) -> Bool {
+  every step in span.start..=span.end { cam[step % 360] == strip.heights[step] }
+}
+
+pub type Stack {
+  pub readonly follower: Follower,
+  pub readonly shift: ShiftSteps,
+  pub readonly tracks: List<Track>,
+}
+  claim @tracks.size > 0 and @tracks[0].span.start == 0
+  claim every track in @tracks {
+    rides_round(@follower, track.piston) and rides_round(@follower, track.valve)
+  }
+  claim every i in 1..@tracks.size { is_quiet_change(@tracks[i - 1], @tracks[i], @shift) }
+
+// The search that proposes the spans isn't proved, so this checks its answer.
+fn is_valid_split(strips: Tape, spans: [Span], shift: ShiftSteps) -> Bool {
+  spans.size > 0
+    and spans[0].start == 0
+    and spans[spans.size - 1].end == strips.steps()
+    and spans.all(span => span.start < span.end <= strips.steps() and strips.fits_one_turn(span))
+    and every i in 1..spans.size {
+      spans[i].start + shift == spans[i - 1].end
+        and spans[i - 1].end < spans[i].end
+        and (i == 1 or spans[i - 2].end <= spans[i].start)
+        and every step in spans[i].start..=spans[i - 1].end { strips.valve.heights[step] == 0 }
+    }
+}
+
+pub fn cut(strips: Tape, spans: [Span], shift: ShiftSteps) -> Stack {
+  require is_valid_split(strips, spans, shift)
+  claim result.follower == strips.piston.follower and result.shift == shift
+
+  // The tracks run to the tape's end, and each has its part of the tape exactly.
+  claim result.steps() == strips.steps()
+  claim every track in result.tracks {
+    carries(track.piston, strips.piston, track.span)
+      and carries(track.valve, strips.valve, track.span)
+  }
+
+  tracks = spans.map(span => Track {
+    span,
+    piston: cut_cam(strips.piston, span),
+    valve: cut_cam(strips.valve, span),
+  })
+
+  Stack { follower: strips.piston.follower, shift, tracks }
+}
+
+// Wraps a part of a strip round a wheel, and closes the wheel with an even ramp.
+fn cut_cam(strip: Profile, span: Span) -> Cam {
+  require span.start <= span.end < strip.heights.size
+  require steps_per_turn - (span.end - span.start)
+    >= max(1, strip.follower.steps_needed(strip.heights[span.end], strip.heights[span.start]))
+  claim rides_round(strip.follower, result)
+  claim carries(result, strip, span)
+
+  var edge = strip.part(span.start, span.end)
+  edge.ramp_to(strip.heights[span.start], steps_per_turn - (span.end - span.start))
+  List.filled_by(
+    steps_per_turn,
+    angle => edge.heights[(angle - span.start).floor_mod(steps_per_turn)],
+  )
+}
+
+pub fn Stack.steps(self) -> Size { @tracks[@tracks.size - 1].span.end }
+
+// What's under the followers at one step. They count as on a track until they've wholly left it.
+pub data Reading { track: Size, piston: Height, valve: Height }
+
+pub fn Stack.read(self, step: Size) -> Reading {
+  require step <= @steps()
+  claim result.track < @tracks.size
+  claim @tracks[result.track].span.start <= step <= @tracks[result.track].span.end
+
+  track =
+    @tracks.find_where(candidate => step <= candidate.span.end) else panic("the last one does")
+  angle = step % steps_per_turn
+  Reading { track, piston: @tracks[track].piston[angle], valve: @tracks[track].valve[angle] }
+}
+
+// Turning the stack plays back the tape, at every step.
+pub proof fn plays_the_tape(strips: Tape, spans: [Span], shift: ShiftSteps, step: Size) {
+  require is_valid_split(strips, spans, shift), step <= strips.steps()
+  claim if cut(strips, spans, shift) returns cams {
+    cams.read(step).piston == strips.piston.heights[step]
+      and cams.read(step).valve == strips.valve.heights[step]
+  }
+}
