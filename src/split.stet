@@ -23,6 +23,8 @@ type Search {
 }
 
 pub fn split(strips: Tape, places: [Place], box: Machine) -> List<Span> {
+  claim if succeeds { result.size <= box.tracks }
+
   var search = Search {
     strips,
     shift: box.shift_steps,

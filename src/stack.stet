@@ -54,6 +54,7 @@ fn is_valid_split(strips: Tape, spans: [Span], shift: ShiftSteps) -> Bool {
 pub fn cut(strips: Tape, spans: [Span], shift: ShiftSteps) -> Stack {
   require is_valid_split(strips, spans, shift)
   claim result.follower == strips.piston.follower and result.shift == shift
+  claim result.tracks.size == spans.size
 
   // The tracks run to the tape's end, and each has its part of the tape exactly.
   claim result.steps() == strips.steps()
