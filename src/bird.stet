@@ -1,5 +1,7 @@
 // Takes a song all the way to its cams.
 import ./machine { Machine }
+import ./misfit { Misfit }
+import ./movement { Frame }
 import ./score { Place }
 import ./song { Song }
 import ./split
@@ -25,5 +27,32 @@ pub fn build(written: Song) -> Bird {
   arranged = score.arrange(written)
   strips = tape.unroll(arranged.cues, box.follower)
   spans = split.split(strips, arranged.places, box)
-  Bird { machine: box, places: arranged.places, cams: stack.cut(strips, spans, box.shift_steps) }
+  cams = stack.cut(strips, spans, box.shift_steps)
+  built = Bird { machine: box, places: arranged.places, cams }
+  misfit.refuse_if_any(built.breathless_phrases())
+  built
+}
+
+// Plays the song, and passes each frame along with the position of the phrase that it's in.
+pub fn Bird.play<E>(self, visit: fn(Size, Frame) fails E) {
+  var phrase: Size = 0
+  movement.play(@cams, @machine, frame => {
+    while phrase + 1 < @places.size and @places[phrase].end * @machine.step_ms <= frame.ms {
+      phrase += 1
+    }
+
+    visit(phrase, frame)
+  })
+}
+
+fn Bird.breathless_phrases(self) -> List<Misfit> {
+  var misfits = List<Misfit>(), last_reported: Size? = none
+  @play((phrase, frame) => {
+    if frame.is_out_of_air and last_reported != phrase {
+      last_reported = phrase
+      misfits.push(@places[phrase].misfit(:out_of_air(frame.ms)))
+    }
+  })
+
+  misfits
 }

@@ -8,6 +8,7 @@ pub type Reason =
   | past_largest_box
   | no_pause(from_ms: Int, to_ms: Int, shift_ms: Int)
   | out_of_tracks(needed: Int, available: Int)
+  | out_of_air(at_ms: Int)
 
 pub data Misfit { phrase: Text, line_number: Int, reason: Reason }
 pub data Impossible { misfits: List<Misfit> }
@@ -21,6 +22,7 @@ pub fn Reason.message(self) -> Text {
     :no_pause(from_ms, to_ms, shift_ms) => "no track can hold all of {from_ms} to {to_ms} ms, which has no {shift_ms} ms pause to change in"
     :out_of_tracks(needed, available) =>
       "the song needs {needed} tracks, and the box has {available}"
+    :out_of_air(at_ms) => "the bellows run out of air at {at_ms} ms"
   }
 }
 

@@ -1,0 +1,89 @@
+// The bellows have two chambers. The spring squeezes a small feeder into a reservoir, whose sprung
+// lid keeps up the pressure while the feeder opens again. Each opening is one of the bird's
+// breaths. Air is counted in nanoliters.
+import ./fixed { Fraction }
+import ./machine { BellowsMl }
+
+const nl_per_ml = 1_000_000
+const feeder_nl = 4 * nl_per_ml
+const breath_ms = 100
+
+// What passes in a millisecond: through an open valve at full pressure, and out of the feeder under
+// a fully wound spring with nothing pushing back.
+const valve_nl_per_ms = 24_000
+const feeder_nl_per_ms = 48_000
+
+const empty_pressure = fixed.percent(60)
+
+// The share of the spring's full torque that it takes to hold back full pressure.
+const back_torque = fixed.percent(40)
+
+// A latch holds the feeder until the reservoir has room for all of it.
+type Feeder = latched | squeezing(left_nl: Size) | breathing(elapsed_ms: Size)
+
+pub type Bellows {
+  capacity_nl: Size,
+  air_nl: Size,
+  feeder: Feeder,
+  pumped_nl: Size,  // This counts the air that it started with.
+  sung_nl: Size,
+}
+  // All the air that's been sung was pumped in first, and the reservoir is never overfilled.
+  claim @sung_nl + @air_nl == @pumped_nl
+  claim @capacity_nl > 0 and @air_nl <= @capacity_nl
+  claim if @feeder is :squeezing(left_nl) { @air_nl + left_nl <= @capacity_nl }
+
+// The box fills its reservoir before the cams start to turn.
+pub fn Bellows.new(size: BellowsMl) -> Bellows {
+  full = size * nl_per_ml
+  Bellows { capacity_nl: full, air_nl: full, feeder: :latched, pumped_nl: full, sung_nl: 0 }
+}
+
+pub fn Bellows.fullness(self) -> Fraction { fixed.ratio(@air_nl, @capacity_nl) }
+
+pub fn Bellows.pressure(self) -> Fraction { fixed.between(empty_pressure, fixed.one, @fullness()) }
+
+// How far through a breath the feeder is, if it's taking one.
+pub fn Bellows.breath(self) -> Fraction? {
+  if @feeder is :breathing(elapsed_ms) { fixed.ratio(elapsed_ms, breath_ms) } else { none }
+}
+
+// Runs the feeder for a millisecond.
+pub fn Bellows.pump(edit self, torque: Fraction) {
+  require torque > back_torque
+  claim @sung_nl == old @sung_nl
+
+  match @feeder {
+    :latched => if @air_nl + feeder_nl <= @capacity_nl { @feeder = :squeezing(feeder_nl) }
+    :squeezing(left_nl) => {
+      drive = torque - fixed.times(back_torque, @pressure())
+      pushed = min(left_nl, fixed.times(feeder_nl_per_ms, drive))
+      @air_nl += pushed
+      @pumped_nl += pushed
+      @feeder = if pushed < left_nl { :squeezing(left_nl - pushed) } else { :breathing(0) }
+    }
+    :breathing(elapsed_ms) => @feeder = if elapsed_ms + 1 < breath_ms {
+      :breathing(elapsed_ms + 1)
+    } else {
+      :latched
+    }
+  }
+}
+
+// Flow through a small hole goes as the square root of the pressure.
+fn Bellows.demand_nl(self, opening: Fraction) -> Size {
+  fixed.times(fixed.times(valve_nl_per_ms, opening), fixed.sqrt(@pressure()))
+}
+
+// Feeds the whistle for a millisecond. Returns false, and gives nothing, if there's too little air.
+pub fn Bellows.blow(edit self, opening: Fraction) -> Bool {
+  claim result == ((old self).demand_nl(opening) <= old @air_nl)
+  claim @sung_nl == old @sung_nl + if result { (old self).demand_nl(opening) } else { 0 }
+  claim @pumped_nl == old @pumped_nl
+
+  wanted = @demand_nl(opening)
+  if wanted > @air_nl { return false }
+  @air_nl -= wanted
+  @sung_nl += wanted
+  true
+}

@@ -1,0 +1,31 @@
+test "full bellows are still" {
+  var bellows = Bellows(16)
+  for _ in 0..1000 { bellows.pump(fixed.one) }
+  expect bellows == Bellows(16) and bellows.pressure() == fixed.one
+}
+
+test "an open valve lets out 24 ml a second at full pressure, and a shut one none" {
+  var bellows = Bellows(16)
+  expect bellows.blow(0) and bellows.sung_nl == 0
+  expect bellows.blow(fixed.one) and bellows.sung_nl == 24_000
+}
+
+// Empties the bellows, and returns the time and the breaths that they take to come to rest again.
+fn refill(torque: Fraction) -> (Int, Int) {
+  var bellows = Bellows(16), ms = 0, breaths = 0
+  while bellows.blow(fixed.one) {}
+  while ms == 0 or bellows.feeder != :latched or bellows.air_nl + feeder_nl <= bellows.capacity_nl {
+    bellows.pump(torque)
+    ms += 1
+    if bellows.breath() == 0 { breaths += 1 }
+  }
+
+  (ms, breaths)
+}
+
+test "a weaker spring takes the same breaths more slowly" {
+  (fresh_ms, fresh_breaths) = refill(fixed.one)
+  (tired_ms, tired_breaths) = refill(fixed.percent(70))
+  expect fresh_breaths == 3 and tired_breaths == 3
+  expect fresh_ms < 700 and tired_ms > 850
+}
