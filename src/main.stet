@@ -14,7 +14,9 @@ data Options {
 }
 
 type Command =
-  | cams(song: cli.FileOrDash)  // list the heights of each cam
+  | plan(song: cli.FileOrDash)    // show where each phrase and each track falls
+  | cams(song: cli.FileOrDash)    // list the heights of each cam
+  | motion(song: cli.FileOrDash)  // list the movements of the beak, bellows and whistle, as CSV
 
 Options is cli.Cli { out as "-o --out FILE", command as "COMMAND" }
 
@@ -24,7 +26,7 @@ const exit_output_lost: u8 = 3
 
 fn Command.song(self) -> cli.FileOrDash {
   match self {
-    :cams(file) => file
+    :plan(file) | :cams(file) | :motion(file) => file
   }
 }
 
@@ -45,7 +47,9 @@ fn load(options: Options) -> Bird {
 
 fn write(command: Command, built: Bird, add: fn([u8]) fails io.Error) {
   match command {
+    :plan(_) => add(report.plan(built))
     :cams(_) => add(report.cams(built))
+    :motion(_) => report.motion(built, add)
   }
 }
 

@@ -12,6 +12,40 @@ fn with_tool(scene: fn()) {
   scenarios.run(main, autostart: false, files: [("song", two_calls)], scene)
 }
 
+test "plan shows the phrases and the tracks" with scenarios {
+  with_tool(() => {
+    expect run_command("plan song").stdout == """
+      The song takes 2000 ms, and uses 2 of 8 tracks.
+
+      phrase   from ms  to ms  tracks  chirps  breaths  least air
+      hello          0   1100       1       1        2        69%
+      goodbye     1100   2000       2       1        3        51%
+
+      track  from ms  to ms  degrees used
+      1            0    775           155
+      2          725   2000           255
+
+      """
+  })
+}
+
+test "motion has a row for each step" with scenarios {
+  with_tool(() => {
+    expect run_command("motion -", input: "phrase a\nslide C7 D7 30, pause 5").stdout == """
+      ms,track,piston,valve_percent,beak_degrees,breathing,air_percent,spring_percent
+      0,1,170,0,0,0,100,100
+      5,1,173,33,3,0,100,100
+      10,1,176,67,10,0,99,100
+      15,1,179,100,18,0,99,100
+      20,1,182,100,24,0,98,100
+      25,1,185,51,22,0,98,100
+      30,1,189,0,14,0,97,100
+      35,1,189,0,7,0,97,100
+
+      """
+  })
+}
+
 test "cams lists 360 heights for each of a track's two cams" with scenarios {
   with_tool(() => {
     lines = copy run_command("cams song").stdout
