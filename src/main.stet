@@ -4,6 +4,7 @@ import io
 import system
 import ./bird { Bird }
 import ./misfit { Impossible }
+import ./recording
 import ./report
 import ./song { BadLine }
 
@@ -17,6 +18,7 @@ type Command =
   | plan(song: cli.FileOrDash)    // show where each phrase and each track falls
   | cams(song: cli.FileOrDash)    // list the heights of each cam
   | motion(song: cli.FileOrDash)  // list the movements of the beak, bellows and whistle, as CSV
+  | sing(song: cli.FileOrDash)    // record the bird, as WAV
 
 Options is cli.Cli { out as "-o --out FILE", command as "COMMAND" }
 
@@ -26,7 +28,7 @@ const exit_output_lost: u8 = 3
 
 fn Command.song(self) -> cli.FileOrDash {
   match self {
-    :plan(file) | :cams(file) | :motion(file) => file
+    :plan(file) | :cams(file) | :motion(file) | :sing(file) => file
   }
 }
 
@@ -50,6 +52,7 @@ fn write(command: Command, built: Bird, add: fn([u8]) fails io.Error) {
     :plan(_) => add(report.plan(built))
     :cams(_) => add(report.cams(built))
     :motion(_) => report.motion(built, add)
+    :sing(_) => recording.write_wav(built, add)
   }
 }
 
@@ -68,6 +71,10 @@ fn report_misfits(impossible: Impossible) -> u8 {
 
 fn main() -> u8 {
   options = cli.read<Options>("songbird") catch e { return cli.report(e) }
+  if options.command is :sing(_) and options.out is none and Terminal.is_terminal(:output) {
+    return complain(exit_bad_input, "sing writes a WAV file, so name one with --out, or use a pipe")
+  }
+
   built = load(options) catch e {
     return match e {
       Impossible(impossible) => report_misfits(impossible)

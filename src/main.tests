@@ -1,5 +1,5 @@
 // These tests run the real main on a simulated machine.
-import server/scenarios { CommandResult, read_file, run_command, write_file }
+import server/scenarios { CommandResult, read_file, read_file_bytes, run_command, write_file }
 
 const two_calls = """
   phrase hello
@@ -57,6 +57,16 @@ test "cams lists 360 heights for each of a track's two cams" with scenarios {
 
     expect run_command("cams - -o out", input: two_calls) == CommandResult {}
     expect read_file("out") == lines
+  })
+}
+
+test "sing writes a WAV file whose header gives its size" with scenarios {
+  with_tool(() => {
+    expect run_command("sing song -o song.wav") == CommandResult {}
+    wav = read_file_bytes("song.wav") else panic("it was written")
+    expect wav.starts_with("RIFF") and wav.le32(4) == u32(wav.size - 8)
+    expect wav.le32(24) == 48_000 and wav.le32(40) == u32(wav.size - 44)
+    expect wav.size == 44 + 2041 * 96
   })
 }
 

@@ -1,0 +1,75 @@
+import ./bird
+import ./song
+
+fn sound_of(text: Str) -> List<i16> {
+  var pipe = Whistle(), sound = List<i16>()
+  bird.build(song.parse(text)).play((_, frame) => sound.extend(pipe.blow(frame)))
+  for _ in 0..ring_out_ms { sound.extend(pipe.ring_out()) }
+  sound
+}
+
+fn during(sound: [i16], from_ms: Int, to_ms: Int) -> [i16] {
+  sound[from_ms * samples_per_ms..to_ms * samples_per_ms]
+}
+
+fn peak(sound: [i16]) -> Int { sound.map(sample => Int(sample).abs()).max() else 0 }
+
+fn cycles(sound: [i16]) -> Int {
+  var count = 0
+  for i in 1..sound.size { count += Int(sound[i - 1] < 0 and sound[i] >= 0) }
+  count
+}
+
+test "a note sounds within 1% of its written pitch" {
+  hertz = each(1047, 1500, 2093, 3000, 4150, 4186)
+  heard = 2 * cycles(during(sound_of("phrase a\nnote {hertz} 600"), 50, 550))
+  expect (heard - hertz).abs() * 100 < hertz
+}
+
+test "a pause holds only a quiet breath, and then nothing" {
+  sound = sound_of("phrase a\npause 50, note C7 300, pause 1000")
+  expect peak(during(sound, 0, 50)) == 0
+  expect peak(during(sound, 60, 70)) > 10_000
+  expect 200 < peak(during(sound, 380, 700)) < 2000
+  expect peak(during(sound, 1000, 1350)) == 0
+}
+
+test "a song that ends on a note dies away without a click" {
+  sound = sound_of("phrase a\nnote C7 {each(20, 400)}")
+  expect peak(sound.last_items(samples_per_ms)) == 0
+}
+
+// A plain version, in floating point and with no table, for a frame that's held steady.
+test "the tone matches a plain version" (height: u8, valve: Fraction, pressure: Fraction) {
+  frame = Frame {
+    ms: 0,
+    track: 0,
+    piston: Int(height) * fixed.one,
+    valve,
+    beak: 0,
+    torque: fixed.one,
+    fullness: fixed.one,
+    pressure,
+    breath: none,
+    is_out_of_air: false,
+  }
+
+  var pipe = Whistle()
+  for _ in 0..50 { _ = pipe.blow(frame) }
+  start = F64(pipe.phase) / F64(1 << 32)
+
+  jet = F64(valve) / 65536.0 * (F64(pressure) / 65536.0).sqrt()
+  hertz = 1046.5 * 340.0 / (340.0 - F64(height)) * (0.99 + 0.01 * jet)
+  for i, sample in pipe.blow(frame) {
+    angle = tau * (start + hertz * F64(i + 1) / 48_000.0)
+    tone = 22_000.0 * (angle.sin() + (3.0 * angle).sin() / 16.0)
+    hiss = 0.03 * F64(noise[50 * samples_per_ms + i])
+
+    // The table's steps are up to 40 apart.
+    expect (F64(sample) - jet * (tone + hiss)).abs() < 60.0
+  }
+}
+
+test "the loudest tone, hiss and breath together fit in a sample" {
+  expect peak(wave) + fixed.times(peak(noise), hiss_level + breath_level) < 32_767
+}
