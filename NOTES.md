@@ -16,3 +16,22 @@ SPEC.md is a brief, so these were decided without the owner.
 4. I never cut more tracks than the song needs, and a song that can be split isn't refused.
 5. The bird never sings on air that it doesn't have.
 6. What I hear is what the cams would play.
+
+## Other rules
+- Each gesture starts and ends at the step nearest its written time, counted from the start of the
+  song, with a half rounding up. A sound needs at least two steps, and a pause at least one.
+- A pitch becomes the nearest of the piston's 256 heights, which is within 11 cents. A softly blown
+  whistle then sounds up to 1% flat.
+- A slide moves the piston evenly, so its pitch changes faster at the high end.
+- A trill ends on its first pitch, and gives its way up as long as its way down.
+- Sounds with no pause between them are one chirp. If their pitches differ, the first is shortened
+  by the time that the piston needs to reach the second.
+- In a pause the piston moves evenly to the next sound's pitch. No other path is tried when splitting.
+- A track may change in any pause, even inside a phrase. A pause at the start or the end of the song
+  takes up room like any other, and a long one runs over blank tracks.
+- A very short chirp doesn't open the valve all the way, so it's quieter.
+- The bellows start full. The spring is sized for `tracks` turns, so a larger box tires more slowly.
+- Impossible phrases are found in four rounds: pitch and steepness, pauses to change in, the number
+  of tracks, and air. Only the first round that finds any is reported.
+- The recording runs 41 ms past the song, for the whistle to die away.
+- `--out` is replaced only when the whole output is ready, and may not be the song itself.
