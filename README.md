@@ -67,8 +67,8 @@ if they fail: that each ramp has been given enough steps, and that the search's 
 
 **Only tested:**
 - Reading the song, and that the planned heights have each sound at its written time and pitch.
-- That the split has the fewest tracks, and that a song is refused only if it has no split. These
-  are compared with a plain search. Where in a pause the change goes is tested only by examples.
+- That the split has the fewest tracks, and that one is found whenever there is one. These are
+  compared with a plain search. Where in a pause the change goes is tested only by examples.
 - That a phrase that runs out of air is refused, and that each refusal names the right phrases.
 - The spring, the beak, the sound and all that's printed. The whistle is compared with a
   floating-point version. None of it has been compared with a real box.
