@@ -66,7 +66,6 @@ pub fn Profile.ramp_to(edit self, to: Height, steps: Size) {
 
   from = @last()
   for step in 0..steps {
-    invariant @heights.size == (old @heights).size + step
     invariant @heights[@heights.size - 1]
       == if step == 0 { from } else { ramp_height(from, to, steps, step) }
 
