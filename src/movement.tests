@@ -1,0 +1,39 @@
+import ./bird
+import ./machine { StepMs }
+import ./samples { Part }
+import ./song
+
+fn frames_of(cams: Stack, box: Machine) -> List<Frame> {
+  var frames = List<Frame>()
+  play(cams, box, frame => frames.push(frame))
+  frames
+}
+
+test "the piston and the valve move evenly between two steps" {
+  built = bird.build(song.parse("step 4\nphrase a\nslide C7 D7 24"))
+  frames = frames_of(built.cams, built.machine)[..5]
+  expect frames.map(frame => frame.piston * 100 / fixed.one) == [17000, 17075, 17150, 17225, 17300]
+  expect frames.map(frame => fixed.rounded(4500, frame.valve)) == [0, 375, 750, 1125, 1500]
+}
+
+// The height of a cam's edge at any angle, which may be between two degrees.
+fn height_at(cam: [u8], degrees: F64) -> F64 {
+  whole = degrees.floor().to_int() else panic("it's finite")
+  part = degrees - F64(whole)
+  F64(cam[whole % 360]) * (1.0 - part) + F64(cam[(whole + 1) % 360]) * part
+}
+
+test "at every millisecond, the followers are on the cams" (parts: List<Part>, step_ms: StepMs) {
+  built = bird.build(song.parse(samples.singable_text_of(parts, step_ms)))
+  frames = frames_of(built.cams, built.machine)
+  expect frames.size == built.cams.steps() * step_ms + 1
+
+  for ms, frame in frames {
+    degrees = F64(ms) / F64(step_ms)
+    track = built.cams.tracks.first_where(one => degrees <= F64(one.span.end))
+      else panic("the last track ends with the song")
+    expect frame.ms == ms
+    expect (F64(frame.piston) / 65536.0 - height_at(track.piston, degrees)).abs() < 0.001
+    expect (F64(frame.valve) / 65536.0 * 45.0 - height_at(track.valve, degrees)).abs() < 0.002
+  }
+}
