@@ -1,5 +1,7 @@
 import ./fixed
+import ./machine { StepMs }
 import ./misfit { Impossible }
+import ./plain
 import ./samples { Part }
 
 fn frames_of(text: Str) -> List<Frame> {
@@ -35,6 +37,38 @@ test "a phrase that empties the bellows is reported, and larger ones can sing it
   text = "step 20\nphrase short\nnote C7 500, pause 500\nphrase long\nnote C7 6000"
   expect breathless_in(text) == ["long"]
   expect breathless_in("bellows 50\n{text}") == []
+}
+
+test "every phrase that runs out of air is reported once, and no other" {
+  long = "note C7 1500, pause 100"
+  expect breathless_in("bellows 5\nphrase a\n{long}\nphrase b\n{long}") == ["a", "b"]
+
+  rest = "pause 600, note C7 50, pause 600"
+  expect breathless_in("bellows 5\nphrase a\n{long}\nphrase b\n{rest}\nphrase c\n{long}")
+    == ["a", "c"]
+}
+
+fn misfits_in(text: Str) -> List<Misfit> {
+  _ = build(song.parse(text)) catch Impossible(impossible) { return impossible.misfits }
+  []
+}
+
+type SmallBellows = Int where 5 <= it <= 20
+
+test "a song that fits the cams is refused just where a plain version runs out of air" (
+  parts: List<Part>,
+  step_ms: StepMs,
+  size: SmallBellows,
+) {
+  text = samples.singable_text_of(parts, step_ms).replace("bellows 1000", "bellows {size}")
+  expect misfits_in(text)
+    == plain.short_of_air(song.parse(text), samples.tape_of(text).valve.heights)
+}
+
+// This doesn't rest on the plain version. An open valve lets out at most 24 ml a second.
+test "a note that the reservoir alone can feed is never refused for air" {
+  size = each(5, 8, 16, 40, 160)
+  expect breathless_in("step 20\nbellows {size}\nphrase a\nnote C7 {size * 1000 / 24}") == []
 }
 
 test "a phrase that's easy on a fresh spring can be too much at the end" {
