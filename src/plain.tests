@@ -1,21 +1,130 @@
 // A slow, plain version of the box's rules, for tests to compare with. It says which songs have to
 // be refused, and so which have to be accepted. It mustn't call the code that it checks.
 import ./machine { Machine }
-import ./misfit { Misfit }
-import ./song { Song }
+import ./misfit { Misfit, Reason }
+import ./song { Phrase, Song, Sound }
 
 fn nearest_step(ms: Int, box: Machine) -> Int { (2 * ms + box.step_ms) / (2 * box.step_ms) }
 
+fn length_ms(phrase: Phrase) -> Int {
+  phrase.lines.sum(line => line.times * line.gestures.sum(gesture => gesture.ms))
+}
+
 // The steps at which each phrase starts and ends.
-pub fn places(written: Song) -> List<(Int, Int)> {
-  var found = List<(Int, Int)>(), ms = 0
+pub fn places(written: Song) -> List<(Size, Size)> {
+  var found = List<(Size, Size)>(), ms = 0
   for phrase in written.phrases {
     start = nearest_step(ms, written.machine)
-    ms += phrase.lines.sum(line => line.times * line.gestures.sum(gesture => gesture.ms))
+    ms += length_ms(phrase)
     found.push((start, nearest_step(ms, written.machine)))
   }
 
   found
+}
+
+// One playing of a gesture, with the steps at which it starts and ends.
+pub data Timed { phrase: Text, line_number: Int, sound: Sound, start: Int, end: Int }
+
+// Pauses that touch count as one, on the line of the first.
+pub fn timetable(written: Song) -> List<Timed> {
+  var all = List<Timed>(), ms = 0
+  for phrase in written.phrases {
+    for line in phrase.lines {
+      for turn in 0..line.times * line.gestures.size {
+        gesture = line.gestures[turn % line.gestures.size]
+        start = nearest_step(ms, written.machine)
+        ms += gesture.ms
+        end = nearest_step(ms, written.machine)
+        if gesture.sound == :pause and all.size > 0 and all[all.size - 1].sound == :pause {
+          all[all.size - 1].end = end
+        } else {
+          all.push(Timed {
+            phrase: phrase.name,
+            line_number: line.number,
+            sound: gesture.sound,
+            start,
+            end,
+          })
+        }
+      }
+    }
+  }
+
+  all
+}
+
+// The pitches that a sound starts on, turns at and ends on.
+pub fn pitches(sound: Sound) -> List<Int> {
+  match sound {
+    :pause => []
+    :slide(from, to) => [from, to]
+    :trill(from, to, shakes) => List.filled_by(2 * shakes + 1, i => [from, to][i % 2])
+  }
+}
+
+fn is_in_range(hertz: Int) -> Bool { 1047 <= hertz <= 4186 }
+
+pub fn height(hertz: Int) -> Int {
+  340 - ((355_810.0 / F64(hertz)).round().to_int() else panic("it's finite"))
+}
+
+// Moves the piston as fast as it can go, and counts the steps.
+fn steps_between(from_hertz: Int, to_hertz: Int, box: Machine) -> Int {
+  var at = height(from_hertz), steps = 0
+  while at != height(to_hertz) {
+    at = height(to_hertz).clamp(at - box.follower.fall, at + box.follower.climb)
+    steps += 1
+  }
+
+  steps
+}
+
+// The steps from the end of one sound to the start of another, if the whistle can play both.
+fn leap(all: [Timed], from: Int, to: Int, box: Machine) -> Int {
+  (first, second) =
+    (pitches(all.get(from)?.sound else :pause), pitches(all.get(to)?.sound else :pause))
+  if first.is_empty() or second.is_empty() or not (first + second).all(is_in_range) { return 0 }
+  steps_between(first[first.size - 1], second[0], box)
+}
+
+fn fault(all: [Timed], at: Int, box: Machine) -> Reason? {
+  turns = pitches(all[at].sound)
+  if turns.first_where(hertz => not is_in_range(hertz)) is some(hertz) {
+    return :out_of_range(hertz)
+  }
+
+  var kind = "pause", needed = max(1, leap(all, at - 1, at + 1, box))
+  if turns.size > 0 {
+    var slowest = 1
+    for i in 1..turns.size {
+      slowest = max(slowest, steps_between(turns[i - 1], turns[i], box))
+    }
+
+    kind = if turns.size > 2 { "trill" } else if turns[0] == turns[1] { "note" } else { "slide" }
+    needed = max(2, slowest * (turns.size - 1) + leap(all, at, at + 1, box))
+  }
+
+  if all[at].end - all[at].start >= needed { none } else { :too_brief(kind, needed * box.step_ms) }
+}
+
+fn misfit_of(phrase: Phrase, take reason: Reason) -> Misfit {
+  Misfit { phrase: phrase.name, line_number: phrase.line_number, reason }
+}
+
+// The first fault on each line, and then the phrases that even the largest box couldn't finish.
+pub fn out_of_reach(written: Song) -> List<Misfit> {
+  var held = copy written.phrases
+  while held.sum(length_ms) > 256 * 360 * written.machine.step_ms { _ = held.pop() }
+
+  all = timetable(Song { machine: written.machine, phrases: held })
+  var found = List<Misfit>()
+  for at, timed in all {
+    reason = fault(all, at, written.machine) else continue
+    if found.any(earlier => earlier.line_number == timed.line_number) { continue }
+    found.push(Misfit { phrase: timed.phrase, line_number: timed.line_number, reason })
+  }
+
+  found + written.phrases[held.size..].map(phrase => misfit_of(phrase, :past_largest_box))
 }
 
 // Each millisecond at which the valve asks for more air than there is. Air is in nanoliters, and
@@ -56,12 +165,7 @@ pub fn short_of_air(written: Song, valve: [u8]) -> List<Misfit> {
   var found = List<Misfit>()
   for index, (start, end) in places(written) {
     ms = moments.first_where(at => start * step_ms <= at < end * step_ms) else continue
-    phrase = written.phrases[index]
-    found.push(Misfit {
-      phrase: phrase.name,
-      line_number: phrase.line_number,
-      reason: :out_of_air(ms),
-    })
+    found.push(misfit_of(written.phrases[index], :out_of_air(ms)))
   }
 
   found

@@ -1,4 +1,5 @@
 // Generated songs, which several modules' tests share.
+import random
 import ./machine { StepMs }
 import ./score
 import ./song
@@ -54,4 +55,47 @@ pub fn singable_text_of(parts: [Part], step_ms: StepMs) -> Text {
   }
 
   text
+}
+
+// Generated parts never repeat, share a phrase or come near their shortest length, and these songs
+// do. Each has its own box and its own habits, so that every verdict comes up often.
+pub fn varied_text(seed: Int) -> Text {
+  var dice = random.new(seed)
+  step_ms = 1 + dice.below(20)
+  (climb, fall) = (one_of(edit dice, [2, 15, 40, 255]), one_of(edit dice, [3, 40, 90, 255]))
+  var text = "step {step_ms}\nclimb {climb}\nfall {fall}\ntracks {1 + dice.below(6)}\n"
+  text.add("shift {one_of(edit dice, [1, 4, 10, 45])}\nbellows {one_of(edit dice, [5, 16, 99])}\n")
+
+  habits = Habits {
+    step_ms,
+    most_steps: one_of(edit dice, [6, 40, 120, 120, 300]),
+    least_steps: one_of(edit dice, [0, 3, 20, 20]),
+    lowest: one_of(edit dice, [1000, 1047, 2000, 2000, 4000]),
+    pitches: one_of(edit dice, [1, 187, 187, 1000, 3140]),
+  }
+
+  for phrase in 0..=dice.below(4) {
+    text.add("phrase {phrase}\n")
+    for _ in 0..=dice.below(2) {
+      gestures = List.filled_by(1 + dice.below(3), _ => habits.gesture(edit dice))
+      text.add("{one_of(edit dice, [1, 1, 1, 2, 3])}x {gestures.join(", ")}\n")
+    }
+  }
+
+  text
+}
+
+fn one_of(edit dice: random.Rng, choices: [Int]) -> Int { choices[dice.below(choices.size)] }
+
+data Habits { step_ms: Int, least_steps: Int, most_steps: Int, lowest: Int, pitches: Int }
+
+fn Habits.gesture(self, edit dice: random.Rng) -> Text {
+  ms = 1 + @least_steps * @step_ms + dice.below(@most_steps * @step_ms)
+  (from, to) = (@lowest + dice.below(@pitches), @lowest + dice.below(@pitches))
+  match dice.below(5) {
+    0 => "note {from} {ms}"
+    1 => "slide {from} {to} {ms}"
+    2 => "trill {from} {to} {ms} {min(ms, 1 + dice.below(3))}"
+    else => "pause {ms}"
+  }
 }

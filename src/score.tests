@@ -1,4 +1,6 @@
 import ./misfit { Impossible }
+import ./plain
+import ./samples
 
 fn score_of(text: Str) -> Score { arrange(song.parse(text)) }
 
@@ -54,4 +56,20 @@ test "a song that no box could hold is refused before it's expanded" {
   line = each("{huge}x pause {huge}", "trill C7 D7 {huge} {huge}", "pause 460791")
   expect misfits_in("phrase a\npause 10\nphrase b\n{line}\nphrase c\npause 5")
     == [(3, :past_largest_box), (5, :past_largest_box)]
+}
+
+test "the largest box's last millisecond isn't refused here" {
+  expect misfits_in("phrase a\npause 10\nphrase b\n2x pause 230395") == []
+}
+
+test "it refuses just the lines that a plain version does, and places the rest alike" (seed: Int) {
+  written = song.parse(samples.varied_text(seed))
+  expected = plain.out_of_reach(written)
+  arranged = arrange(written) catch Impossible(impossible) {
+    expect impossible.misfits == expected and not expected.is_empty()
+    return
+  }
+
+  expect expected.is_empty()
+  expect arranged.places.map(place => (place.start, place.end)) == plain.places(written)
 }

@@ -1,7 +1,9 @@
 import ./machine { StepMs }
 import ./misfit { Impossible }
 import ./pitch
+import ./plain
 import ./samples { Part, tape_of }
+import ./song
 
 test "a slide, a pause and a note, worked by hand" {
   strips = tape_of("phrase a\npause 5, slide C7 D7 30, pause 10, note C7 15")
@@ -34,16 +36,20 @@ fn has_in_order(heights: [Height], pitches: [Int]) -> Bool {
 }
 
 // This is worked out from the written times alone.
-test "every part sounds when and as it's written, or is refused" (
+test "every part sounds when and as it's written, or has to be refused" (
   parts: List<Part>,
   step_ms: StepMs,
   lever: Follower?,
 ) {
   settings = if lever is some(given) { "climb {given.climb}\nfall {given.fall}\n" } else { "" }
-  strips = tape_of("step {step_ms}\n{settings}{samples.text_of(parts)}") catch e {
-    expect e is Impossible(_)
+  text = "step {step_ms}\n{settings}{samples.text_of(parts)}"
+  expected = plain.out_of_reach(song.parse(text))
+  strips = tape_of(text) catch Impossible(impossible) {
+    expect impossible.misfits == expected and not expected.is_empty()
     return
   }
+
+  expect expected.is_empty()
 
   var now_ms = 0
   for index, part in parts {
