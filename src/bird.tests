@@ -77,12 +77,35 @@ test "a phrase that's easy on a fresh spring can be too much at the end" {
   expect breathless_in("bellows 12\ntracks 4\nphrase wait\npause 5000\n{call}") == ["call"]
 }
 
+fn is_playable(text: Str) -> Bool {
+  plain.has_cams(text)
+    and plain.short_of_air(song.parse(text), samples.tape_of(text).valve.heights).is_empty()
+}
+
+test "a song is accepted just if the plain version can play it" (seed: Int) {
+  text = samples.varied_text(seed)
+  expect misfits_in(text).is_empty() == is_playable(text)
+}
+
+// Without this, the tests that use them could quietly stop trying one of the verdicts.
+test "the varied songs meet with every verdict" {
+  reasons = List.filled_by(300, seed => misfits_in(samples.varied_text(seed)).first()?.reason)
+  expect reasons.count(reason => reason is none) >= 50
+  expect reasons.count(reason => reason is some(:out_of_range(_))) >= 10
+  expect reasons.count(reason => reason is some(:too_brief(_, _))) >= 10
+  expect reasons.count(reason => reason is some(:no_pause(_, _, _))) >= 10
+  expect reasons.count(reason => reason is some(:out_of_tracks(_, _))) >= 10
+  expect reasons.count(reason => reason is some(:out_of_air(_))) >= 10
+}
+
 test "a song that's accepted never lacks air, or changes tracks in a sound" (parts: List<Part>) {
-  frames = frames_of("bellows 8\n{samples.text_of(parts.first_items(20))}") catch e {
-    expect e is Impossible(_)
+  text = "bellows 8\n{samples.text_of(parts.first_items(20))}"
+  frames = frames_of(text) catch e {
+    expect e is Impossible(_) and not is_playable(text)
     return
   }
 
+  expect is_playable(text)
   for ms, frame in frames {
     expect frame.ms == ms and not frame.is_out_of_air
     if ms > 0 and frame.track != frames[ms - 1].track {

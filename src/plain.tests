@@ -1,8 +1,11 @@
 // A slow, plain version of the box's rules, for tests to compare with. It says which songs have to
-// be refused, and so which have to be accepted. It mustn't call the code that it checks.
+// be refused, and so which have to be accepted. It's given the tape, but mustn't call any
+// of the code that decides on a refusal.
 import ./machine { Machine }
 import ./misfit { Misfit, Reason }
+import ./samples
 import ./song { Phrase, Song, Sound }
+import ./tape { Tape }
 
 fn nearest_step(ms: Int, box: Machine) -> Int { (2 * ms + box.step_ms) / (2 * box.step_ms) }
 
@@ -125,6 +128,46 @@ pub fn out_of_reach(written: Song) -> List<Misfit> {
   }
 
   found + written.phrases[held.size..].map(phrase => misfit_of(phrase, :past_largest_box))
+}
+
+// The furthest step that can be played with no tracks, with one, and so on. It lists everywhere
+// that the first track could lead, then the second, until the song ends or there's nowhere new.
+pub fn reaches(strips: Tape, shift: Int) -> List<Int> {
+  (piston, valve, lever) = (strips.piston.heights, strips.valve.heights, strips.piston.follower)
+  var starts: List<Int> = [0], seen = Set<Int>(), furthest: List<Int> = [0]
+  while not starts.is_empty() {
+    var next = List<Int>(), reach = furthest[furthest.size - 1]
+    for start in starts {
+      arrived = if furthest.size == 1 { 0 } else { start + shift }
+      for end in arrived + 1..min(start + 360, piston.size) {
+        (rise, spare) = (Int(piston[start]) - piston[end], 360 - (end - start))
+        if rise > lever.climb * spare or -rise > lever.fall * spare { continue }
+        if end == piston.size - 1 { return furthest + [end] }
+        leaving = end - shift
+        if leaving < arrived or seen.has(leaving) { continue }
+        if valve[leaving..end + 1].all(height => height == 0) {
+          seen.add(leaving)
+          next.push(leaving)
+          reach = max(reach, end)
+        }
+      }
+    }
+
+    starts = next
+    furthest.push(reach)
+  }
+
+  furthest
+}
+
+// Whether the song's cams can be cut for its box.
+pub fn has_cams(text: Str) -> Bool {
+  written = song.parse(text)
+  if not out_of_reach(written).is_empty() { return false }
+  strips = samples.tape_of(text)
+  reaches(strips, written.machine.shift_steps)
+    .first_items(written.machine.tracks + 1)
+    .has(strips.steps())
 }
 
 // Each millisecond at which the valve asks for more air than there is. Air is in nanoliters, and

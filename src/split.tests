@@ -1,7 +1,8 @@
 import ./misfit { Reason }
+import ./plain
 import ./samples { Part }
 import ./score
-import ./song
+import ./song { Song }
 
 fn spans_of(text: Str) -> List<(Int, Int)> {
   written = song.parse(text)
@@ -62,32 +63,57 @@ test "the phrases that the box has no track for are reported" {
     == [("b", :out_of_tracks(3, 1)), ("c", :out_of_tracks(3, 1))]
 }
 
-// A plain version. It lists everywhere that the first track could lead, then the second, and so on.
-fn fewest_tracks(strips: Tape, shift: Int) -> Int? {
-  (piston, valve, lever) = (strips.piston.heights, strips.valve.heights, strips.piston.follower)
-  var starts: List<Int> = [0], seen = Set<Int>(), tracks = 0
-  while not starts.is_empty() {
-    tracks += 1
-    var next = List<Int>()
-    for start in starts {
-      arrived = if tracks == 1 { 0 } else { start + shift }
-      for end in arrived + 1..min(start + 360, piston.size) {
-        (rise, spare) = (Int(piston[start]) - piston[end], 360 - (end - start))
-        if rise > lever.climb * spare or -rise > lever.fall * spare { continue }
-        if end == piston.size - 1 { return tracks }
-        leaving = end - shift
-        if leaving < arrived or seen.has(leaving) { continue }
-        if valve[leaving..end + 1].all(height => height == 0) {
-          seen.add(leaving)
-          next.push(leaving)
+// Where the sounds start and end, if those with no room for a shift between them count as one.
+fn unbroken_stretches(written: Song) -> List<(Int, Int)> {
+  var stretches = List<(Int, Int)>()
+  for timed in plain.timetable(written).filter(timed => timed.sound != :pause) {
+    if stretches.last() is some((_, end)) and timed.start - end < written.machine.shift_steps {
+      stretches[stretches.size - 1].1 = timed.end
+    } else {
+      stretches.push((timed.start, timed.end))
+    }
+  }
+
+  stretches
+}
+
+// Once a stretch has stopped the song, a later one may or may not fit, by how the first is mended.
+// It's sure not to if it takes a whole turn.
+fn expect_stretches_named(written: Song, stopped_at: Int, found: [(Text, Reason)]) {
+  step_ms = written.machine.step_ms
+  var expected = List<(Text, Reason)>()
+  for (start, end) in unbroken_stretches(written).filter(((_, end)) => end > stopped_at) {
+    reason = Reason.no_pause(start * step_ms, end * step_ms, written.machine.shift_steps * step_ms)
+    if expected.is_empty() or end - start >= 360 or found.any(((_, given)) => given == reason) {
+      for index, place in plain.places(written) {
+        if place.0 < end and start < place.1 {
+          expected.push((written.phrases[index].name, reason))
         }
       }
     }
-
-    starts = next
   }
 
-  none
+  expect found == expected and not found.is_empty()
+}
+
+fn expect_plain_verdict(text: Str) {
+  written = song.parse(text)
+  if not plain.out_of_reach(written).is_empty() { return }  // It doesn't get as far as a split.
+
+  (strips, tracks) = (samples.tape_of(text), written.machine.tracks)
+  reaches = plain.reaches(strips, written.machine.shift_steps)
+  needed = reaches.find(strips.steps()) else {
+    expect_stretches_named(written, reaches[reaches.size - 1], misfits_in(text))
+    return
+  }
+
+  if needed <= tracks {
+    expect spans_of(text).size == needed
+  } else {
+    left_over = written.phrases[plain.places(written).count(place => place.1 <= reaches[tracks])..]
+    expect misfits_in(text)
+      == left_over.map(phrase => (phrase.name, Reason.out_of_tracks(needed, tracks)))
+  }
 }
 
 type SlowClimb = Int where 2 <= it <= 15
@@ -99,10 +125,9 @@ test "it finds the fewest tracks, and refuses only what has no split" (
 ) {
   text =
     "tracks 256\nstep 2\nshift {shift}\nclimb {climb}\n{samples.text_of(parts.first_items(24))}"
-  strips = samples.tape_of(text) catch _ { return }  // It's too steep to get as far as a split.
-  if fewest_tracks(strips, shift) is some(fewest) {
-    expect spans_of(text).size == fewest
-  } else {
-    expect misfits_in(text).first() is some((_, :no_pause(_, _, _)))
-  }
+  expect_plain_verdict(text)
+}
+
+test "the same, for varied songs in small boxes" (seed: Int) {
+  expect_plain_verdict(samples.varied_text(seed))
 }

@@ -1,4 +1,5 @@
 import ./misfit { Impossible }
+import ./plain
 import ./samples { Part }
 import ./score
 import ./song
@@ -36,7 +37,9 @@ test "the check rejects a change in a sound, a gap, a track that's too long and 
 test "whatever the search proposes passes the check" (parts: List<Part>, shift: ShiftSteps) {
   text = "tracks 256\nstep 3\nshift {shift}\n{samples.text_of(parts.first_items(40))}"
   _ = stack_of(text) catch e {
-    expect e is Impossible(_)
+    expect e is Impossible(_) and not plain.has_cams(text)
     return
   }
+
+  expect plain.has_cams(text)
 }
