@@ -29,6 +29,16 @@ test "plan shows the phrases and the tracks" with scenarios {
   })
 }
 
+test "plan shows a phrase on two tracks, and one with no sound" with scenarios {
+  with_tool(() => {
+    text = "phrase long\n2x note C7 1000, pause 100\nphrase rest\npause 300"
+    rows = run_command("plan -", input: text).stdout
+      .lines()
+      .map(row => row.words().list().first_items(5).join(" "))
+    expect rows[3..5] == ["long 0 2200 1-2 2", "rest 2200 2500 - 0"]
+  })
+}
+
 test "motion has a row for each step" with scenarios {
   with_tool(() => {
     expect run_command("motion -", input: "phrase a\nslide C7 D7 30, pause 5").stdout == """
@@ -84,6 +94,35 @@ test "an impossible song names its phrases, and leaves the output alone" with sc
       }
 
     expect read_file("out") == "earlier"
+  })
+}
+
+fn refusal_of(text: Str) -> Text {
+  ran = run_command("plan -", input: text)
+  expect ran.exit_code == 1 and ran.stdout == ""
+  ran.stderr
+}
+
+test "each of the other refusals names all its phrases, and says why" with scenarios {
+  with_tool(() => {
+    calls = "phrase a\nnote C7 1500, pause 100\nphrase b\nnote C7 1500, pause 100"
+    expect refusal_of("bellows 5\n{calls}") == """
+      songbird: line 2: phrase "a" is impossible to fit: the bellows run out of air at 837 ms
+      songbird: line 4: phrase "b" is impossible to fit: the bellows run out of air at 2194 ms
+
+      """
+    expect refusal_of("tracks 1\n{calls}") == """
+      songbird: line 4: phrase "b" is impossible to fit: the song needs 2 tracks, and the box has 1
+
+      """
+    expect refusal_of("phrase a\npause 200, note C7 2000") == """
+      songbird: line 1: phrase "a" is impossible to fit: no track can hold all of 200 to 2200 ms, which has no 50 ms pause to change in
+
+      """
+    expect refusal_of("phrase a\npause 500000") == """
+      songbird: line 1: phrase "a" is impossible to fit: it would end after the last of even 256 tracks
+
+      """
   })
 }
 
