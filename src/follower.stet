@@ -27,11 +27,29 @@ pub fn Follower.steps_needed(self, from: Height, to: Height) -> Size {
   if to >= from { Int(to - from).ceil_div(@climb) } else { Int(from - to).ceil_div(@fall) }
 }
 
+// Whether a height is less than one unit from the straight line between two others, after some of
+// the steps from one to the other.
+pub spec fn is_on_line(height: Int, from: Int, to: Int, done: Int, steps: Int) -> Bool {
+  opaque
+  -steps < (height - from) * steps - (to - from) * done < steps
+}
+
+// Between two steps, the heights go evenly from one height to another.
+pub spec fn is_ramp(heights: [Height], start: Int, end: Int, from: Int, to: Int) -> Bool {
+  0 <= start <= end < heights.size
+    and heights[start] == from
+    and heights[end] == to
+    and every step in start + 1..end {
+      is_on_line(heights[step], from, to, step - start, end - start)
+    }
+}
+
 // Returns the height at one step of an even ramp.
 fn ramp_height(from: Height, to: Height, steps: Size, step: Size) -> Height {
   require 0 < steps, step <= steps
   claim if step == 0 { result == from }
   claim if step == steps { result == to }
+  claim is_on_line(result, from, to, step, steps)
 
   if to >= from {
     from + u8(Int(to - from) * step / steps)
@@ -63,9 +81,15 @@ pub fn Profile.ramp_to(edit self, to: Height, steps: Size) {
   require steps >= @follower.steps_needed(@last(), to)
   claim @heights.size == (old @heights).size + steps and @last() == to
   claim @heights[..(old @heights).size] == old @heights
+  claim is_ramp(@heights, (old self).steps(), @steps(), (old self).last(), to)
 
   from = @last()
+  spec start = @steps()
   for step in 0..steps {
+    invariant every at in start + 1..@heights.size {
+      is_on_line(@heights[at], from, to, at - start, steps)
+    }
+
     invariant @heights[@heights.size - 1]
       == if step == 0 { from } else { ramp_height(from, to, steps, step) }
 
