@@ -25,7 +25,7 @@ pub fn build(written: Song) -> Bird {
 
   box = written.machine
   arranged = score.arrange(written)
-  strips = tape.unroll(arranged.cues, box.follower)
+  strips = tape.unroll(arranged)
   spans = split.split(strips, arranged.places, box)
   cams = stack.cut(strips, spans, box.shift_steps)
   built = Bird { machine: box, places: arranged.places, cams }

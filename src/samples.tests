@@ -40,10 +40,7 @@ pub fn text_of(parts: [Part]) -> Text {
   text + "phrase end\npause 20\n"
 }
 
-pub fn tape_of(text: Str) -> Tape {
-  written = song.parse(text)
-  tape.unroll(score.arrange(written).cues, written.machine.follower)
-}
+pub fn tape_of(text: Str) -> Tape { tape.unroll(score.arrange(song.parse(text))) }
 
 // A song that leaves no reason to refuse it, at any speed. Each part has time for the widest leap,
 // every second one is followed by a pause to change tracks in, and the bellows outlast them all.

@@ -16,9 +16,13 @@ pub fn Place.misfit(self, take reason: Reason) -> Misfit {
 pub data Stroke { from: Height, to: Height, legs: Size }
 
 // A sound, or all the silence between two sounds.
-pub data Cue { stroke: Stroke?, steps: Size }
+pub data Cue { stroke: Stroke?, start: Size, end: Size }
 
-pub type Score { pub readonly cues: List<Cue>, pub readonly places: List<Place> }
+pub type Score {
+  pub readonly follower: Follower,
+  pub readonly cues: List<Cue>,
+  pub readonly places: List<Place>,
+}
 
 pub fn Stroke.height_after(self, legs: Size) -> Height {
   if legs % 2 == 0 { @from } else { @to }
@@ -31,7 +35,7 @@ pub fn Stroke.slur_steps(self, next: Stroke?, lever: Follower) -> Size {
 }
 
 // A gesture as it was written, once for each time that it's repeated.
-data Entry { phrase: Size, line_number: Int, sound: Sound, steps: Size }
+data Entry { phrase: Size, line_number: Int, sound: Sound, start: Size, end: Size }
 
 pub fn arrange(written: Song) -> Score {
   (entries, places) = place_gestures(written)
@@ -58,8 +62,9 @@ pub fn arrange(written: Song) -> Score {
   }
 
   misfit.refuse_if_any(misfits)
-  cues = List.filled_by(entries.size, at => Cue { stroke: strokes[at], steps: entries[at].steps })
-  Score { cues, places }
+  cues =
+    entries.map(entry => Cue { stroke: stroke_of(entry.sound), start: entry.start, end: entry.end })
+  Score { follower: written.machine.follower, cues, places }
 }
 
 // Times are added up in milliseconds and only then rounded, so that errors never build up. It
@@ -76,18 +81,20 @@ fn place_gestures(written: Song) -> (List<Entry>, List<Place>) {
       for _ in 0..line.times {
         for gesture in line.gestures {
           now_ms += gesture.ms
-          steps = (now_ms + step_ms / 2) / step_ms - now
-          now += steps
+          end = (now_ms + step_ms / 2) / step_ms
           if gesture.sound is :pause and entries.last()?.sound == :pause {
-            entries[entries.size - 1].steps += steps
+            entries[entries.size - 1].end = end
           } else {
             entries.push(Entry {
               phrase: index,
               line_number: line.number,
               sound: gesture.sound,
-              steps,
+              start: now,
+              end,
             })
           }
+
+          now = end
         }
       }
     }
@@ -123,7 +130,7 @@ fn steps_needed(before: Stroke?, stroke: Stroke?, after: Stroke?, lever: Followe
 
 fn fault_in(entry: Entry, steps_needed: Int, box: Machine) -> Reason? {
   if unplayable_pitch(entry.sound) is some(hertz) { return :out_of_range(hertz) }
-  if entry.steps >= steps_needed { return none }
+  if entry.end - entry.start >= steps_needed { return none }
   :too_brief(entry.sound.kind(), steps_needed * box.step_ms)
 }
 

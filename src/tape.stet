@@ -1,8 +1,8 @@
 // The whole song as two long strips, one for the piston and one for the air valve. The cams are
 // cut from these.
-import ./follower { Follower, Height, Profile }
+import ./follower { Height, Profile }
 import ./machine { steps_per_turn }
-import ./score { Cue, Stroke }
+import ./score { Score, Stroke }
 
 // The valve is shut at a height of 0, and wide open at this one.
 pub const valve_open: Height = 45
@@ -25,30 +25,33 @@ pub fn Tape.fits_one_turn(self, span: Span) -> Bool {
   spare_steps >= max(1, @piston.follower.steps_needed(heights[span.end], heights[span.start]))
 }
 
-pub fn unroll(cues: [Cue], lever: Follower) -> Tape {
-  claim result.piston.follower == lever
+pub fn unroll(arranged: Score) -> Tape {
+  claim result.piston.follower == arranged.follower
 
-  piston = piston_profile(cues, lever)
-  valve = valve_profile(cues, lever)
+  piston = piston_profile(arranged)
+  valve = valve_profile(arranged)
   if piston.steps() != valve.steps() { panic("both profiles follow the same cues") }
   Tape { piston, valve }
 }
 
-fn piston_profile(cues: [Cue], lever: Follower) -> Profile {
-  claim result.follower == lever
+fn piston_profile(arranged: Score) -> Profile {
+  claim result.follower == arranged.follower
 
+  cues = arranged.cues
   first_sound = cues.first_where(cue => cue.stroke is not none)?.stroke
-  var piston = Profile(lever, first_sound?.from else 0)
+  var piston = Profile(arranged.follower, first_sound?.from else 0)
   for at, cue in cues {
     next = cues.get(at + 1)?.stroke
-    var steps_left = cue.steps
     if cue.stroke is some(stroke) {
-      steps_left = stroke.slur_steps(next, lever)
-      add_stroke(edit piston, stroke, cue.steps - steps_left)
+      add_stroke(
+        edit piston,
+        stroke,
+        cue.end - cue.start - stroke.slur_steps(next, piston.follower),
+      )
     }
 
     // A pause or a slur takes the piston to where the next sound starts.
-    piston.ramp_to(next?.from else piston.last(), steps_left)
+    piston.ramp_to(next?.from else piston.last(), cue.end - piston.steps())
   }
 
   piston
@@ -62,13 +65,16 @@ fn add_stroke(edit piston: Profile, stroke: Stroke, steps: Size) {
 }
 
 // Sounds that touch are sung in one breath of air, without shutting the valve.
-fn valve_profile(cues: [Cue], lever: Follower) -> Profile {
-  claim result.follower == lever
+fn valve_profile(arranged: Score) -> Profile {
+  claim result.follower == arranged.follower
 
-  var valve = Profile(lever, 0)
-  for run in cues.chunks_by(cue => cue.stroke is none) {
-    steps = run.sum(cue => cue.steps)
-    if run[0].stroke is none { valve.ramp_to(0, steps) } else { add_chirp(edit valve, steps) }
+  var valve = Profile(arranged.follower, 0)
+  for at, cue in arranged.cues {
+    if cue.stroke is none {
+      valve.ramp_to(0, cue.end - cue.start)
+    } else if arranged.cues.get(at + 1)?.stroke is none {
+      add_chirp(edit valve, cue.end - valve.steps())
+    }
   }
 
   valve

@@ -39,7 +39,7 @@ fn has_in_order(heights: [Height], pitches: [Int]) -> Bool {
 test "every part sounds when and as it's written, or has to be refused" (
   parts: List<Part>,
   step_ms: StepMs,
-  lever: Follower?,
+  lever: follower.Follower?,
 ) {
   settings = if lever is some(given) { "climb {given.climb}\nfall {given.fall}\n" } else { "" }
   text = "step {step_ms}\n{settings}{samples.text_of(parts)}"
