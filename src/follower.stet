@@ -16,9 +16,22 @@ pub spec fn rides(follower: Follower, from: Int, to: Int) -> Bool {
   to - from <= follower.climb and from - to <= follower.fall
 }
 
+// Each step covers as much of the way as the follower can.
+pub spec fn leap_steps(follower: Follower, from: Int, to: Int) -> Int {
+  opaque
+
+  claim result >= 0
+
+  if to >= from {
+    (to - from).ceil_div(follower.climb)
+  } else {
+    (from - to).ceil_div(follower.fall)
+  }
+}
+
 // Returns the fewest steps in which the follower can get from one height to another.
 pub fn Follower.steps_needed(self, from: Height, to: Height) -> Size {
-  claim result <= 255
+  claim result == leap_steps(self, from, to) and result <= 255
   claim Int(to) - from <= @climb * result and Int(from) - to <= @fall * result
   claim result == 0
     or Int(to) - from > @climb * (result - 1)
@@ -78,6 +91,7 @@ pub fn Profile.last(self) -> Height { @heights[@heights.size - 1] }
 
 // Adds an even ramp.
 pub fn Profile.ramp_to(edit self, to: Height, steps: Size) {
+  proved require steps >= @follower.steps_needed(@last(), to)
   require steps >= @follower.steps_needed(@last(), to)
   claim @heights.size == (old @heights).size + steps and @last() == to
   claim @heights[..(old @heights).size] == old @heights

@@ -1,9 +1,10 @@
 // Gives each gesture its place among the cam's steps, and checks that the followers can make it.
-import ./follower { Follower, Height }
+import ./faithful { Path }
+import ./follower { Follower, Height, leap_steps }
 import ./machine { Machine }
 import ./misfit { Misfit, Reason }
 import ./pitch { Hertz }
-import ./song { Song, Sound }
+import ./song { Count, Song, Sound }
 
 // Where a phrase starts and ends, in steps from the start of the song.
 pub data Place { name: Text, line_number: Int, start: Size, end: Size }
@@ -13,7 +14,7 @@ pub fn Place.misfit(self, take reason: Reason) -> Misfit {
 }
 
 // The piston goes back and forth between two heights, in legs of equal length. A slide has one leg.
-pub data Stroke { from: Height, to: Height, legs: Size }
+pub data Stroke { from: Height, to: Height, legs: Count }
 
 // A sound, or all the silence between two sounds.
 pub data Cue { stroke: Stroke?, start: Size, end: Size }
@@ -23,30 +24,98 @@ pub type Score {
   pub readonly cues: List<Cue>,
   pub readonly places: List<Place>,
 }
+  // The cues follow each other with no gap, and each is long enough for the piston's moves.
+  claim every at, cue in @cues {
+    cue.start == if at == 0 { 0 } else { @cues[at - 1].end }
+  }
+  claim every at, cue in @cues {
+    cue.stroke is not none or at == 0 or @cues[at - 1].stroke is not none
+  }
+  claim every at in 0..@cues.size { has_time(@cues, at, @follower) }
 
-pub fn Stroke.height_after(self, legs: Size) -> Height {
+pub spec fn path_of_stroke(stroke: Stroke?) -> Path? {
+  sung = try stroke
+  Path { from: sung.from, to: sung.to, legs: sung.legs }
+}
+
+// It's none for a pause, and beyond either end of the song.
+pub spec fn path_at(cues: [Cue], at: Int) -> Path? {
+  if 0 <= at < cues.size { path_of_stroke(cues[at].stroke) } else { none }
+}
+
+pub spec fn steps_between(before: Path?, after: Path?, lever: Follower) -> Int {
+  if before is some(first) and after is some(second) {
+    leap_steps(lever, first.height_after(first.legs), second.from)
+  } else {
+    0
+  }
+}
+
+// The steps that the slower of a sound's legs needs.
+pub spec fn leg_steps(path: Path, lever: Follower) -> Int {
+  back = if path.legs > 1 { leap_steps(lever, path.to, path.from) } else { 0 }
+  max(1, max(leap_steps(lever, path.from, path.to), back))
+}
+
+pub spec fn least_steps(before: Path?, path: Path?, after: Path?, lever: Follower) -> Int {
+  sung = path else return max(1, steps_between(before, after, lever))
+  max(2, sung.legs * leg_steps(sung, lever) + steps_between(path, after, lever))
+}
+
+pub spec fn has_time(cues: [Cue], at: Int, lever: Follower) -> Bool {
+  0 <= at < cues.size
+    and cues[at].end - cues[at].start
+      >= least_steps(path_at(cues, at - 1), path_at(cues, at), path_at(cues, at + 1), lever)
+}
+
+pub fn Score.steps(self) -> Size { @cues.last()?.end else 0 }
+
+pub fn Stroke.height_after(self, legs: Int) -> Height {
   if legs % 2 == 0 { @from } else { @to }
 }
 
 // Sounds that touch are slurred. The first gives up this many steps, so that the second can start
 // on time and on pitch.
 pub fn Stroke.slur_steps(self, next: Stroke?, lever: Follower) -> Size {
+  claim result == steps_between(path_of_stroke(self), path_of_stroke(next), lever)
+
   if next is some(touching) { lever.steps_needed(@height_after(@legs), touching.from) } else { 0 }
 }
 
 // A gesture as it was written, once for each time that it's repeated.
 data Entry { phrase: Size, line_number: Int, sound: Sound, start: Size, end: Size }
 
+// Each starts where the one before ended, and no two pauses touch.
+spec fn is_in_order(entries: [Entry]) -> Bool {
+  every at, entry in entries {
+    if at == 0 {
+      entry.start == 0
+    } else {
+      entry.start == entries[at - 1].end
+        and not (entry.sound is :pause and entries[at - 1].sound is :pause)
+    }
+  }
+}
+
 pub fn arrange(written: Song) -> Score {
+  claim if succeeds { result.follower == written.machine.follower }
+
   (entries, places) = place_gestures(written)
-  strokes = entries.map(entry => stroke_of(entry.sound))
+  cues =
+    entries.map(entry => Cue { stroke: stroke_of(entry.sound), start: entry.start, end: entry.end })
 
   var misfits = List<Misfit>()
   for at, entry in entries {
+    invariant if misfits.is_empty() {
+      every done in 0..at {
+        has_time(cues, done, written.machine.follower)
+          and (cues[done].stroke is none) == (entries[done].sound is :pause)
+      }
+    }
+
     if misfits.last()?.line_number == entry.line_number { continue }
-    before = if at > 0 { strokes[at - 1] } else { none }
-    after = if at + 1 < strokes.size { strokes[at + 1] } else { none }
-    needed = steps_needed(before, strokes[at], after, written.machine.follower)
+    (before, after) = (cues.get(at - 1)?.stroke, cues.get(at + 1)?.stroke)
+    needed = steps_needed(before, cues[at].stroke, after, written.machine.follower)
     if fault_in(entry, needed, written.machine) is some(reason) {
       phrase = places[entry.phrase].name
       misfits.push(Misfit { phrase, line_number: entry.line_number, reason })
@@ -62,14 +131,14 @@ pub fn arrange(written: Song) -> Score {
   }
 
   misfit.refuse_if_any(misfits)
-  cues =
-    entries.map(entry => Cue { stroke: stroke_of(entry.sound), start: entry.start, end: entry.end })
   Score { follower: written.machine.follower, cues, places }
 }
 
 // Times are added up in milliseconds and only then rounded, so that errors never build up. It
 // stops before the first phrase that no box is large enough to finish.
 fn place_gestures(written: Song) -> (List<Entry>, List<Place>) {
+  claim is_in_order(result.0)
+
   step_ms = written.machine.step_ms
   longest_ms = machine.max_tracks * machine.steps_per_turn * step_ms
   var entries = List<Entry>(), places = List<Place>(), now_ms = 0, now: Size = 0
@@ -80,6 +149,8 @@ fn place_gestures(written: Song) -> (List<Entry>, List<Place>) {
     for line in phrase.lines {
       for _ in 0..line.times {
         for gesture in line.gestures {
+          invariant is_in_order(entries) and now == (entries.last()?.end else 0)
+
           now_ms += gesture.ms
           end = (now_ms + step_ms / 2) / step_ms
           if gesture.sound is :pause and entries.last()?.sound == :pause {
@@ -117,6 +188,9 @@ fn stroke_of(sound: Sound) -> Stroke? {
 }
 
 fn steps_needed(before: Stroke?, stroke: Stroke?, after: Stroke?, lever: Follower) -> Int {
+  claim result
+    == least_steps(path_of_stroke(before), path_of_stroke(stroke), path_of_stroke(after), lever)
+
   sung = stroke else {
     // The piston has the whole of a pause to get to the next sound.
     return max(1, if before is some(previous) { previous.slur_steps(after, lever) } else { 0 })

@@ -1,8 +1,9 @@
 // The whole song as two long strips, one for the piston and one for the air valve. The cams are
 // cut from these.
-import ./follower { Height, Profile }
+import ./faithful { Path, leg_end, makes_leg }
+import ./follower { Follower, Height, Profile }
 import ./machine { steps_per_turn }
-import ./score { Score, Stroke }
+import ./score { Score, Stroke, path_at, path_of_stroke }
 
 // The valve is shut at a height of 0, and wide open at this one.
 pub const valve_open: Height = 45
@@ -26,54 +27,172 @@ pub fn Tape.fits_one_turn(self, span: Span) -> Bool {
 }
 
 pub fn unroll(arranged: Score) -> Tape {
-  claim result.piston.follower == arranged.follower
+  claim result.piston.follower == arranged.follower and result.steps() == arranged.steps()
+  claim every at in 0..arranged.cues.size {
+    piston_plays_cue(result.piston.heights, arranged, at)
+      and valve_plays_cue(result.valve.heights, arranged, at)
+  }
 
-  piston = piston_profile(arranged)
-  valve = valve_profile(arranged)
-  if piston.steps() != valve.steps() { panic("both profiles follow the same cues") }
-  Tape { piston, valve }
+  Tape { piston: piston_profile(arranged), valve: valve_profile(arranged) }
+}
+
+pub spec fn piston_plays_cue(piston: [Height], arranged: Score, at: Int) -> Bool {
+  cues = arranged.cues
+  path = path_at(cues, at) else return true
+  faithful.piston_plays(
+    piston,
+    arranged.follower,
+    path,
+    path_at(cues, at + 1),
+    cues[at].start,
+    cues[at].end,
+  )
+}
+
+pub spec fn valve_plays_cue(valve: [Height], arranged: Score, at: Int) -> Bool {
+  cues = arranged.cues
+  0 <= at < cues.size
+    and faithful.valve_plays(
+      valve,
+      path_at(cues, at),
+      path_at(cues, at + 1),
+      cues[at].start,
+      cues[at].end,
+    )
 }
 
 fn piston_profile(arranged: Score) -> Profile {
-  claim result.follower == arranged.follower
+  claim result.follower == arranged.follower and result.steps() == arranged.steps()
+  claim every at in 0..arranged.cues.size { piston_plays_cue(result.heights, arranged, at) }
 
   cues = arranged.cues
   first_sound = cues.first_where(cue => cue.stroke is not none)?.stroke
   var piston = Profile(arranged.follower, first_sound?.from else 0)
   for at, cue in cues {
-    next = cues.get(at + 1)?.stroke
-    if cue.stroke is some(stroke) {
-      add_stroke(
-        edit piston,
-        stroke,
-        cue.end - cue.start - stroke.slur_steps(next, piston.follower),
-      )
+    invariant piston.steps() == if at == 0 { 0 } else { cues[at - 1].end }
+    invariant if path_at(cues, at) is some(path) { piston.last() == path.from }
+    invariant if path_at(cues, at) is none and path_at(cues, at - 1) is some(path) {
+      piston.last() == path.height_after(path.legs)
     }
 
-    // A pause or a slur takes the piston to where the next sound starts.
-    piston.ramp_to(next?.from else piston.last(), cue.end - piston.steps())
+    invariant every done in 0..at { piston_plays_cue(piston.heights, arranged, done) }
+
+    spec before = piston.heights
+    prove score.has_time(cues, at, arranged.follower)
+    next = cues.get(at + 1)?.stroke
+    if cue.stroke is some(stroke) {
+      add_sound(edit piston, stroke, next, cue.end - cue.start)
+    } else {
+      // A pause takes the piston to where the next sound starts.
+      piston.ramp_to(next?.from else piston.last(), cue.end - cue.start)
+    }
+
+    prove every done in 0..at { piston_plays_cue(piston.heights, arranged, done) } by {
+      if path_at(cues, done) is some(path) {
+        sound_is_kept(
+          before,
+          piston.heights,
+          arranged.follower,
+          path,
+          path_at(cues, done + 1),
+          cues[done].start,
+          cues[done].end,
+        )
+      }
+    }
   }
 
   piston
 }
 
+// Adds each leg of a sound, and then the slur to the next one if they touch.
+fn add_sound(edit piston: Profile, stroke: Stroke, next: Stroke?, steps: Size) {
+  spec path = Path { from: stroke.from, to: stroke.to, legs: stroke.legs }
+  proved require piston.last() == stroke.from
+  proved require steps >= score.least_steps(none, path, path_of_stroke(next), piston.follower)
+  claim piston.follower == old piston.follower and piston.steps() == (old piston).steps() + steps
+  claim (old piston.heights).is_prefix_of(piston.heights)
+  claim piston.last() == (next?.from else stroke.height_after(stroke.legs))
+  claim faithful.piston_plays(
+    piston.heights,
+    piston.follower,
+    path,
+    path_of_stroke(next),
+    (old piston).steps(),
+    piston.steps(),
+  )
+
+  slur_steps = stroke.slur_steps(next, piston.follower)
+  add_stroke(edit piston, stroke, steps - slur_steps)
+  piston.ramp_to(next?.from else piston.last(), slur_steps)
+}
+
 fn add_stroke(edit piston: Profile, stroke: Stroke, steps: Size) {
-  for leg in 1..=stroke.legs {
-    leg_steps = steps * leg / stroke.legs - steps * (leg - 1) / stroke.legs
-    piston.ramp_to(stroke.height_after(leg), leg_steps)
+  spec path = Path { from: stroke.from, to: stroke.to, legs: stroke.legs }
+  proved require piston.last() == stroke.from
+  proved require steps >= path.legs * score.leg_steps(path, piston.follower)
+  claim piston.follower == old piston.follower and piston.steps() == (old piston).steps() + steps
+  claim (old piston.heights).is_prefix_of(piston.heights)
+  claim piston.last() == stroke.height_after(stroke.legs)
+  claim every leg in 1..=path.legs {
+    makes_leg(piston.heights, path, (old piston).steps(), piston.steps(), leg)
   }
+
+  spec start = piston.steps()
+  for done in 0..stroke.legs {
+    invariant piston.steps() == start + leg_end(steps, done, path.legs)
+    invariant every leg in 1..=done { makes_leg(piston.heights, path, start, start + steps, leg) }
+
+    proof legs_share_evenly(steps, done, path.legs, score.leg_steps(path, piston.follower))
+    leg_steps = steps * (done + 1) / stroke.legs - steps * done / stroke.legs
+    piston.ramp_to(stroke.height_after(done + 1), leg_steps)
+  }
+}
+
+proof fn legs_share_evenly(steps: Int, leg: Int, legs: Int, least: Int) {
+  require 0 <= leg < legs, 0 <= least, legs * least <= steps
+  claim leg_end(steps, leg + 1, legs) - leg_end(steps, leg, legs) >= least
+}
+
+proof fn sound_is_kept(
+  before: [Height],
+  after: [Height],
+  lever: Follower,
+  path: Path,
+  next: Path?,
+  start: Int,
+  end: Int,
+) {
+  require before.is_prefix_of(after), faithful.piston_plays(before, lever, path, next, start, end)
+  claim faithful.piston_plays(after, lever, path, next, start, end)
 }
 
 // Sounds that touch are sung in one breath of air, without shutting the valve.
 fn valve_profile(arranged: Score) -> Profile {
-  claim result.follower == arranged.follower
+  claim result.follower == arranged.follower and result.steps() == arranged.steps()
+  claim every at in 0..arranged.cues.size { valve_plays_cue(result.heights, arranged, at) }
 
+  cues = arranged.cues
   var valve = Profile(arranged.follower, 0)
-  for at, cue in arranged.cues {
+  spec var added = 0
+  for at, cue in cues {
+    invariant valve.follower == arranged.follower and valve.last() == 0
+    invariant 0 <= added <= at and valve.steps() == if added == 0 { 0 } else { cues[added - 1].end }
+    invariant every done in 0..added { valve_plays_cue(valve.heights, arranged, done) }
+    invariant every waiting in added..at {
+      valve.steps() <= cues[waiting].start
+        and cues[waiting].end <= cues[at - 1].end
+        and cues[waiting].stroke is not none
+    }
+
+    invariant added == at or path_at(cues, at) is not none
+
     if cue.stroke is none {
       valve.ramp_to(0, cue.end - cue.start)
-    } else if arranged.cues.get(at + 1)?.stroke is none {
+      spec added = at + 1
+    } else if cues.get(at + 1)?.stroke is none {
       add_chirp(edit valve, cue.end - valve.steps())
+      spec added = at + 1
     }
   }
 
@@ -82,9 +201,18 @@ fn valve_profile(arranged: Score) -> Profile {
 
 // Opens the valve and shuts it again. A very short chirp leaves no time to open it all the way.
 fn add_chirp(edit valve: Profile, steps: Size) {
+  proved require valve.last() == 0 and steps >= 2
+  claim valve.follower == old valve.follower and valve.steps() == (old valve).steps() + steps
+  claim (old valve.heights).is_prefix_of(valve.heights) and valve.last() == 0
+  claim faithful.is_open(valve.heights, (old valve).steps(), valve.steps())
+
   lever = valve.follower
   var peak = valve_open
-  while lever.steps_needed(0, peak) + lever.steps_needed(peak, 0) > steps { peak -= 1 }
+  while lever.steps_needed(0, peak) + lever.steps_needed(peak, 0) > steps {
+    invariant peak >= 1
+
+    peak -= 1
+  }
 
   opening = lever.steps_needed(0, peak)
   shutting = lever.steps_needed(peak, 0)
