@@ -1,9 +1,75 @@
 // What it means to play a song as it's written. Only claims use this. It's stated afresh from the
 // notation's rules, and mustn't call the code that it judges.
 import ./follower { Follower, Height, is_ramp, leap_steps }
+import ./machine { Machine, StepMs }
+import ./pitch { Hertz }
+import ./song { Gesture, Line, Phrase, Song, Sound }
+
+// The piston and the valve have these heights, one for each step. They last as long as the song,
+// and play each of its gestures between the steps nearest its written times.
+pub spec fn plays_song(piston: [Height], valve: [Height], written: Song) -> Bool {
+  gestures = gestures_in(written.phrases)
+  piston.size == steps_taken(gestures, written.machine.step_ms) + 1
+    and valve.size == piston.size
+    and every at in 0..gestures.size { plays_gesture(piston, valve, gestures, at, written.machine) }
+}
+
+pub spec fn plays_gesture(
+  piston: [Height],
+  valve: [Height],
+  gestures: [Gesture],
+  at: Int,
+  box: Machine,
+) -> Bool {
+  if at < 0 or at >= gestures.size { return false }
+  start = steps_taken(gestures[..at], box.step_ms)
+  end = steps_taken(gestures[..at + 1], box.step_ms)
+  path = path_of(gestures[at].sound)
+  next = if at + 1 < gestures.size { path_of(gestures[at + 1].sound) } else { none }
+  valve_plays(valve, path, next, start, end)
+    and if path is some(sung) { piston_plays(piston, box.follower, sung, next, start, end) }
+}
+
+// Every gesture in order, with the repeats written out.
+pub spec fn gestures_in(phrases: [Phrase]) -> [Gesture] {
+  phrases.flat_map(phrase => gestures_on(phrase.lines))
+}
+
+pub spec fn gestures_on(lines: [Line]) -> [Gesture] {
+  lines.flat_map(line => repeated(line.gestures, line.times))
+}
+
+pub spec fn repeated(gestures: [Gesture], times: Int) -> [Gesture] {
+  if times <= 0 { [] } else { repeated(gestures, times - 1) + gestures }
+}
+
+// Their whole length to the nearest step, with a half rounding up.
+pub spec fn steps_taken(gestures: [Gesture], step_ms: StepMs) -> Int {
+  opaque
+  (2 * gestures.sum(gesture => gesture.ms) + step_ms) / (2 * step_ms)
+}
+
+// The pipe is 340 units long at a height of 0, where it sounds 1046.5 Hz. Its length for any other
+// pitch is in inverse proportion, to the nearest unit.
+pub spec fn height_for(hertz: Hertz) -> Int {
+  opaque
+  340 - (340 * 2093 + hertz) / (2 * hertz)
+}
 
 // A sound takes the piston back and forth between two heights. A slide or a note has one leg.
 pub spec data Path { from: Int, to: Int, legs: Int }
+
+pub spec fn path_of(sound: Sound) -> Path? {
+  match sound {
+    :pause => none
+    :slide(from, to) => Path { from: height_for(from), to: height_for(to), legs: 1 }
+    :trill(from, to, shakes) => Path {
+      from: height_for(from),
+      to: height_for(to),
+      legs: 2 * shakes,
+    }
+  }
+}
 
 pub spec fn Path.height_after(self, legs: Int) -> Int {
   if legs % 2 == 0 { @from } else { @to }

@@ -1,5 +1,6 @@
 // The whistle is a stopped pipe, so its pitch is inversely proportional to its length. The piston
 // shortens it to a quarter as the cam rises, which gives two octaves, from C6 to C8.
+import ./faithful
 import ./follower { Height }
 
 pub type Hertz = Int where it >= 1
@@ -14,6 +15,7 @@ pub const highest = 4186
 // Returns the height that comes closest to a pitch, or none if the whistle can't play it.
 pub fn height_of(pitch: Hertz) -> Height? {
   claim (result is not none) == (lowest <= pitch <= highest)
+  claim if result is some(height) { height == faithful.height_for(pitch) }
 
   if pitch < lowest or pitch > highest { return none }
   u8(full_length - (hertz_times_length + pitch / 2) / pitch)

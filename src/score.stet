@@ -1,10 +1,12 @@
 // Gives each gesture its place among the cam's steps, and checks that the followers can make it.
-import ./faithful { Path }
+part timeline
+
+import ./faithful { Path, gestures_in, gestures_on, path_of, repeated, steps_taken }
 import ./follower { Follower, Height, leap_steps }
-import ./machine { Machine }
+import ./machine { Machine, StepMs }
 import ./misfit { Misfit, Reason }
 import ./pitch { Hertz }
-import ./song { Count, Song, Sound }
+import ./song { Count, Gesture, Line, Song, Sound }
 
 // Where a phrase starts and ends, in steps from the start of the song.
 pub data Place { name: Text, line_number: Int, start: Size, end: Size }
@@ -24,49 +26,18 @@ pub type Score {
   pub readonly cues: List<Cue>,
   pub readonly places: List<Place>,
 }
-  // The cues follow each other with no gap, and each is long enough for the piston's moves.
+  // The cues follow each other with no gap.
   claim every at, cue in @cues {
     cue.start == if at == 0 { 0 } else { @cues[at - 1].end }
   }
+
+  // No two pauses touch.
   claim every at, cue in @cues {
     cue.stroke is not none or at == 0 or @cues[at - 1].stroke is not none
   }
+
+  // Each is long enough for the piston's moves and the valve's.
   claim every at in 0..@cues.size { has_time(@cues, at, @follower) }
-
-pub spec fn path_of_stroke(stroke: Stroke?) -> Path? {
-  sung = try stroke
-  Path { from: sung.from, to: sung.to, legs: sung.legs }
-}
-
-// It's none for a pause, and beyond either end of the song.
-pub spec fn path_at(cues: [Cue], at: Int) -> Path? {
-  if 0 <= at < cues.size { path_of_stroke(cues[at].stroke) } else { none }
-}
-
-pub spec fn steps_between(before: Path?, after: Path?, lever: Follower) -> Int {
-  if before is some(first) and after is some(second) {
-    leap_steps(lever, first.height_after(first.legs), second.from)
-  } else {
-    0
-  }
-}
-
-// The steps that the slower of a sound's legs needs.
-pub spec fn leg_steps(path: Path, lever: Follower) -> Int {
-  back = if path.legs > 1 { leap_steps(lever, path.to, path.from) } else { 0 }
-  max(1, max(leap_steps(lever, path.from, path.to), back))
-}
-
-pub spec fn least_steps(before: Path?, path: Path?, after: Path?, lever: Follower) -> Int {
-  sung = path else return max(1, steps_between(before, after, lever))
-  max(2, sung.legs * leg_steps(sung, lever) + steps_between(path, after, lever))
-}
-
-pub spec fn has_time(cues: [Cue], at: Int, lever: Follower) -> Bool {
-  0 <= at < cues.size
-    and cues[at].end - cues[at].start
-      >= least_steps(path_at(cues, at - 1), path_at(cues, at), path_at(cues, at + 1), lever)
-}
 
 pub fn Score.steps(self) -> Size { @cues.last()?.end else 0 }
 
@@ -82,25 +53,11 @@ pub fn Stroke.slur_steps(self, next: Stroke?, lever: Follower) -> Size {
   if next is some(touching) { lever.steps_needed(@height_after(@legs), touching.from) } else { 0 }
 }
 
-// A gesture as it was written, once for each time that it's repeated.
-data Entry { phrase: Size, line_number: Int, sound: Sound, start: Size, end: Size }
-
-// Each starts where the one before ended, and no two pauses touch.
-spec fn is_in_order(entries: [Entry]) -> Bool {
-  every at, entry in entries {
-    if at == 0 {
-      entry.start == 0
-    } else {
-      entry.start == entries[at - 1].end
-        and not (entry.sound is :pause and entries[at - 1].sound is :pause)
-    }
-  }
-}
-
 pub fn arrange(written: Song) -> Score {
-  claim if succeeds { result.follower == written.machine.follower }
+  claim if succeeds { is_score_of(result, written) }
 
-  (entries, places) = place_gestures(written)
+  (timeline, places) = place_gestures(written)
+  entries = timeline.entries
   cues =
     entries.map(entry => Cue { stroke: stroke_of(entry.sound), start: entry.start, end: entry.end })
 
@@ -134,50 +91,10 @@ pub fn arrange(written: Song) -> Score {
   Score { follower: written.machine.follower, cues, places }
 }
 
-// Times are added up in milliseconds and only then rounded, so that errors never build up. It
-// stops before the first phrase that no box is large enough to finish.
-fn place_gestures(written: Song) -> (List<Entry>, List<Place>) {
-  claim is_in_order(result.0)
-
-  step_ms = written.machine.step_ms
-  longest_ms = machine.max_tracks * machine.steps_per_turn * step_ms
-  var entries = List<Entry>(), places = List<Place>(), now_ms = 0, now: Size = 0
-
-  for index, phrase in written.phrases {
-    if not phrase.ends_within(longest_ms - now_ms) { break }
-    start = now
-    for line in phrase.lines {
-      for _ in 0..line.times {
-        for gesture in line.gestures {
-          invariant is_in_order(entries) and now == (entries.last()?.end else 0)
-
-          now_ms += gesture.ms
-          end = (now_ms + step_ms / 2) / step_ms
-          if gesture.sound is :pause and entries.last()?.sound == :pause {
-            entries[entries.size - 1].end = end
-          } else {
-            entries.push(Entry {
-              phrase: index,
-              line_number: line.number,
-              sound: gesture.sound,
-              start: now,
-              end,
-            })
-          }
-
-          now = end
-        }
-      }
-    }
-
-    places.push(Place { name: phrase.name, line_number: phrase.line_number, start, end: now })
-  }
-
-  (entries, places)
-}
-
 // Returns none for a pause, and for a sound that's out of range.
 fn stroke_of(sound: Sound) -> Stroke? {
+  claim if result is not none { path_of_stroke(result) == path_of(sound) }
+
   (from, to, legs) = match sound {
     :pause => return none
     :slide(from, to) => (from, to, 1)
@@ -214,4 +131,59 @@ fn unplayable_pitch(sound: Sound) -> Hertz? {
     :slide(from, to) | :trill(from, to, _) =>
       [from, to].first_where(hertz => pitch.height_of(hertz) is none)
   }
+}
+
+// The rest is for claims.
+
+// Each of the song's gestures has its cue, and each phrase its place.
+pub spec fn is_score_of(arranged: Score, written: Song) -> Bool {
+  (gestures, step_ms) = (gestures_in(written.phrases), written.machine.step_ms)
+  arranged.follower == written.machine.follower
+    and (arranged.cues.last()?.end else 0) == steps_taken(gestures, step_ms)
+    and arranged.cues.size == cue_count(gestures)
+    and (every at in 0..gestures.size { has_cue(arranged.cues, gestures, at, step_ms) })
+    and arranged.places.size == written.phrases.size
+    and every at, place in arranged.places { is_place_of(place, written, at) }
+}
+
+pub spec fn has_cue(cues: [Cue], gestures: [Gesture], at: Int, step_ms: StepMs) -> Bool {
+  if at < 0 or at >= gestures.size { return false }
+  cue = cues.get(cue_count(gestures[..at + 1]) - 1) else return false
+  path_of_stroke(cue.stroke) == path_of(gestures[at].sound)
+    and is_timed(gestures, at, step_ms, cue.start, cue.end)
+}
+
+pub spec fn path_of_stroke(stroke: Stroke?) -> Path? {
+  sung = try stroke
+  Path { from: sung.from, to: sung.to, legs: sung.legs }
+}
+
+// It's none for a pause, and beyond either end of the song.
+pub spec fn path_at(cues: [Cue], at: Int) -> Path? {
+  if 0 <= at < cues.size { path_of_stroke(cues[at].stroke) } else { none }
+}
+
+pub spec fn steps_between(before: Path?, after: Path?, lever: Follower) -> Int {
+  if before is some(first) and after is some(second) {
+    leap_steps(lever, first.height_after(first.legs), second.from)
+  } else {
+    0
+  }
+}
+
+// The steps that the slower of a sound's legs needs.
+pub spec fn leg_steps(path: Path, lever: Follower) -> Int {
+  back = if path.legs > 1 { leap_steps(lever, path.to, path.from) } else { 0 }
+  max(1, max(leap_steps(lever, path.from, path.to), back))
+}
+
+pub spec fn least_steps(before: Path?, path: Path?, after: Path?, lever: Follower) -> Int {
+  sung = path else return max(1, steps_between(before, after, lever))
+  max(2, sung.legs * leg_steps(sung, lever) + steps_between(path, after, lever))
+}
+
+pub spec fn has_time(cues: [Cue], at: Int, lever: Follower) -> Bool {
+  0 <= at < cues.size
+    and cues[at].end - cues[at].start
+      >= least_steps(path_at(cues, at - 1), path_at(cues, at), path_at(cues, at + 1), lever)
 }
