@@ -1,4 +1,5 @@
 // Takes a song all the way to its cams.
+import ./faithful
 import ./machine { Machine }
 import ./misfit { Misfit }
 import ./movement { Frame }
@@ -18,14 +19,23 @@ pub type Bird {
 pub fn build(written: Song) -> Bird {
   // The cams are cut for the box that the song describes.
   claim if succeeds {
-    result.cams.follower == written.machine.follower
+    result.machine == written.machine
+      and result.cams.follower == written.machine.follower
       and result.cams.shift == written.machine.shift_steps
       and result.cams.tracks.size <= written.machine.tracks
+  }
+
+  // Turning them plays every gesture when and as it's written, and every phrase has its place.
+  claim if succeeds {
+    faithful.plays_song(result.cams.piston_heights(), result.cams.valve_heights(), written)
+      and result.places.size == written.phrases.size
+      and every at, place in result.places { score.is_place_of(place, written, at) }
   }
 
   box = written.machine
   arranged = score.arrange(written)
   strips = tape.unroll(arranged)
+  proof tape.plays_the_song(strips, arranged, written)
   spans = split.split(strips, arranged.places, box)
   cams = stack.cut(strips, spans, box.shift_steps)
   built = Bird { machine: box, places: arranged.places, cams }

@@ -23,7 +23,8 @@ spec fn is_quiet_change(from: Track, to: Track, shift: Int) -> Bool {
 }
 
 spec fn carries(cam: [Height], strip: Profile, span: Span) -> Bool {
-  every step in span.start..=span.end { cam[step % 360] == strip.heights[step] }
+  span.end < strip.heights.size
+    and every step in span.start..=span.end { cam[step % 360] == strip.heights[step] }
 }
 
 pub type Stack {
@@ -36,6 +37,10 @@ pub type Stack {
     rides_round(@follower, track.piston) and rides_round(@follower, track.valve)
   }
   claim every i in 1..@tracks.size { is_quiet_change(@tracks[i - 1], @tracks[i], @shift) }
+
+  // A track is played for less than a turn, and one change ends before the next begins.
+  claim every track in @tracks { 0 < track.span.end - track.span.start < 360 }
+  claim every i in 2..@tracks.size { @tracks[i - 2].span.end <= @tracks[i].span.start }
 
 // The search that proposes the spans isn't proved, so this checks its answer.
 fn is_valid_split(strips: Tape, spans: [Span], shift: ShiftSteps) -> Bool {
@@ -58,6 +63,8 @@ pub fn cut(strips: Tape, spans: [Span], shift: ShiftSteps) -> Stack {
 
   // The tracks run to the tape's end, and each has its part of the tape exactly.
   claim result.steps() == strips.steps()
+  claim result.piston_heights() == strips.piston.heights
+    and result.valve_heights() == strips.valve.heights
   claim every track in result.tracks {
     carries(track.piston, strips.piston, track.span)
       and carries(track.valve, strips.valve, track.span)
@@ -69,7 +76,28 @@ pub fn cut(strips: Tape, spans: [Span], shift: ShiftSteps) -> Stack {
     valve: cut_cam(strips.valve, span),
   })
 
-  Stack { follower: strips.piston.follower, shift, tracks }
+  cams = Stack { follower: strips.piston.follower, shift, tracks }
+  proof gives_back(cams, strips)
+  cams
+}
+
+proof fn gives_back(cams: Stack, strips: Tape) {
+  require cams.steps() == strips.steps()
+  require every track in cams.tracks {
+    carries(track.piston, strips.piston, track.span)
+      and carries(track.valve, strips.valve, track.span)
+  }
+
+  claim cams.piston_heights() == strips.piston.heights
+    and cams.valve_heights() == strips.valve.heights
+
+  prove every step in 0..=cams.steps() {
+    cams.piston_heights()[step] == strips.piston.heights[step]
+      and cams.valve_heights()[step] == strips.valve.heights[step]
+  } by {
+    track = cams.track_at(step)
+    prove track.span.start <= step <= track.span.end
+  }
 }
 
 // Wraps a part of a strip round a wheel, and closes the wheel with an even ramp.
@@ -90,6 +118,19 @@ fn cut_cam(strip: Profile, span: Span) -> Cam {
 
 pub fn Stack.steps(self) -> Size { @tracks[@tracks.size - 1].span.end }
 
+// The heights that the followers meet as the stack turns, one for each step of the song.
+pub spec fn Stack.piston_heights(self) -> [Height] {
+  range_list(0, @steps() + 1).map(step => @track_at(step).piston[step.floor_mod(360)])
+}
+
+pub spec fn Stack.valve_heights(self) -> [Height] {
+  range_list(0, @steps() + 1).map(step => @track_at(step).valve[step.floor_mod(360)])
+}
+
+spec fn Stack.track_at(self, step: Int) -> Track {
+  @tracks[@tracks.find_where(track => step <= track.span.end) else 0]
+}
+
 // What's under the followers at one step. They count as on a track until they've wholly left it.
 pub data Reading { track: Size, piston: Height, valve: Height }
 
@@ -97,6 +138,7 @@ pub fn Stack.read(self, step: Size) -> Reading {
   require step <= @steps()
   claim result.track < @tracks.size
   claim @tracks[result.track].span.start <= step <= @tracks[result.track].span.end
+  claim result.piston == @piston_heights()[step] and result.valve == @valve_heights()[step]
 
   track =
     @tracks.find_where(candidate => step <= candidate.span.end) else panic("the last one does")

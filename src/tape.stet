@@ -1,6 +1,7 @@
 // The whole song as two long strips, one for the piston and one for the air valve. The cams are
 // cut from these.
 import ./faithful { Path, leg_end, makes_leg }
+import ./song { Song }
 import ./follower { Follower, Height, Profile }
 import ./machine { steps_per_turn }
 import ./score { Score, Stroke, path_at, path_of_stroke }
@@ -59,6 +60,31 @@ pub spec fn valve_plays_cue(valve: [Height], arranged: Score, at: Int) -> Bool {
       cues[at].start,
       cues[at].end,
     )
+}
+
+// A tape that plays each of a song's cues plays the song.
+pub proof fn plays_the_song(strips: Tape, arranged: Score, written: Song) {
+  require score.is_score_of(arranged, written), strips.steps() == arranged.steps()
+  require every at in 0..arranged.cues.size {
+    piston_plays_cue(strips.piston.heights, arranged, at)
+      and valve_plays_cue(strips.valve.heights, arranged, at)
+  }
+
+  claim faithful.plays_song(strips.piston.heights, strips.valve.heights, written)
+
+  gestures = faithful.gestures_in(written.phrases)
+  prove every at in 0..gestures.size {
+    faithful.plays_gesture(
+      strips.piston.heights, strips.valve.heights, gestures, at, written.machine,
+    )
+  } by {
+    cue = score.cue_count(gestures[..at + 1]) - 1
+    prove piston_plays_cue(strips.piston.heights, arranged, cue)
+      and valve_plays_cue(strips.valve.heights, arranged, cue)
+    if at + 1 == gestures.size {} else if gestures[at].sound is not :pause {
+      prove score.cue_count(gestures[..at + 2]) == cue + 2
+    }
+  }
 }
 
 fn piston_profile(arranged: Score) -> Profile {
