@@ -42,8 +42,8 @@ pub type Stack {
   claim every track in @tracks { 0 < track.span.end - track.span.start < 360 }
   claim every i in 2..@tracks.size { @tracks[i - 2].span.end <= @tracks[i].span.start }
 
-// The search that proposes the spans isn't proved, so this checks its answer.
-fn is_valid_split(strips: Tape, spans: [Span], shift: ShiftSteps) -> Bool {
+// The tracks cover the tape, each fits on a wheel, and they overlap by a shift with the valve shut.
+pub fn is_valid_split(strips: Tape, spans: [Span], shift: ShiftSteps) -> Bool {
   spans.size > 0
     and spans[0].start == 0
     and spans[spans.size - 1].end == strips.steps()
@@ -57,6 +57,7 @@ fn is_valid_split(strips: Tape, spans: [Span], shift: ShiftSteps) -> Bool {
 }
 
 pub fn cut(strips: Tape, spans: [Span], shift: ShiftSteps) -> Stack {
+  proved require is_valid_split(strips, spans, shift)
   require is_valid_split(strips, spans, shift)
   claim result.follower == strips.piston.follower and result.shift == shift
   claim result.tracks.size == spans.size

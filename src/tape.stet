@@ -21,6 +21,10 @@ pub data Span { start: Size, end: Size }
 // A cam is a wheel, so the part that the song doesn't use has to lead back to where it began.
 pub fn Tape.fits_one_turn(self, span: Span) -> Bool {
   require span.start <= span.end < @piston.heights.size
+  spec spare = 360 - (span.end - span.start)
+  spec rise = Int(@piston.heights[span.start]) - @piston.heights[span.end]
+  claim result
+    == (spare > 0 and -@piston.follower.fall * spare <= rise <= @piston.follower.climb * spare)
 
   spare_steps = steps_per_turn - (span.end - span.start)
   heights = @piston.heights
