@@ -2,7 +2,8 @@
 // governor holds the speed steady, so the spring's weakening shows only in the bellows.
 import ./bellows { Bellows }
 import ./fixed { Fraction }
-import ./machine { Machine, steps_per_turn }
+import ./follower { Height }
+import ./machine { Machine, StepMs, steps_per_turn }
 import ./stack { Stack }
 import ./tape { valve_open }
 
@@ -12,10 +13,13 @@ const unwound_torque = fixed.percent(70)
 // A light wire joins the valve's lever to the beak, which lags by about this long.
 const beak_lag_ms = 8
 
+// A height, with fixed.bits binary places.
+pub type FineHeight = Int where 0 <= it <= 255 * fixed.one
+
 pub data Frame {
   ms: Size,
   track: Size,
-  piston: Size,  // a height, with fixed.bits binary places
+  piston: FineHeight,
   valve: Fraction,
   beak: Fraction,
   torque: Fraction,
@@ -27,38 +31,80 @@ pub data Frame {
 
 // Calls `visit` for each millisecond of the song, and once more for its end.
 pub fn play<E>(cams: Stack, box: Machine, visit: fn(Frame) fails E) {
+  claim before show(frame, _) { is_on_cams(frame, cams, box.step_ms) }
+
   wound_ms = box.tracks * steps_per_turn * box.step_ms
   var air = Bellows(box.bellows_ml), beak: Fraction = 0, next = cams.read(0)
 
   for step in 0..=cams.steps() {
+    invariant next.piston == cams.piston_heights()[step]
+      and next.valve == cams.valve_heights()[step]
+
     here = next
     is_end = step == cams.steps()
     if not is_end { next = cams.read(step + 1) }
 
     for within_step in 0..if is_end { 1 } else { box.step_ms } {
       ms = step * box.step_ms + within_step
-      part = fixed.ratio(within_step, box.step_ms)
-      piston = fixed.between(Int(here.piston) * fixed.one, Int(next.piston) * fixed.one, part)
-      valve =
-        fixed.between(Int(here.valve) * fixed.one, Int(next.valve) * fixed.one, part) / valve_open
+      piston = height_between(here.piston, next.piston, within_step, box.step_ms)
+      valve = height_between(here.valve, next.valve, within_step, box.step_ms) / valve_open
+      proof is_within_step(step, within_step, box.step_ms)
       torque = fixed.between(fixed.one, unwound_torque, fixed.ratio(ms, wound_ms))
 
       air.pump(torque)
       has_air = air.blow(valve)
       beak += (valve - beak) / beak_lag_ms
 
-      visit(Frame {
-        ms,
-        track: here.track,
-        piston,
-        valve,
-        beak,
-        torque,
-        fullness: air.fullness(),
-        pressure: air.pressure(),
-        breath: air.breath(),
-        is_out_of_air: not has_air,
-      })
+      show(
+        Frame {
+          ms,
+          track: here.track,
+          piston,
+          valve,
+          beak,
+          torque,
+          fullness: air.fullness(),
+          pressure: air.pressure(),
+          breath: air.breath(),
+          is_out_of_air: not has_air,
+        },
+        visit,
+      )
     }
   }
+}
+
+fn height_between(from: Height, to: Height, since_ms: Size, step_ms: StepMs) -> FineHeight {
+  require since_ms < step_ms
+  claim (result - exact_height(from, to, since_ms, step_ms)).abs() <= 256 by { cases step_ms }
+
+  fixed.between(Int(from) * fixed.one, Int(to) * fixed.one, fixed.ratio(since_ms, step_ms))
+}
+
+// Every frame goes through here, since a claim can't name the calls of `visit` itself.
+fn show<E>(frame: Frame, visit: fn(Frame) fails E) { visit(frame) }
+
+// Both followers are within 1/200 of a unit of their cam's edge at the frame's time.
+spec fn is_on_cams(frame: Frame, cams: Stack, step_ms: StepMs) -> Bool {
+  is_on_edge(frame.piston, cams.piston_heights(), frame.ms, step_ms)
+    and is_on_edge(frame.valve * valve_open, cams.valve_heights(), frame.ms, step_ms)
+}
+
+spec fn is_on_edge(position: Int, heights: [Height], ms: Size, step_ms: StepMs) -> Bool {
+  step = ms / step_ms
+  if step >= heights.size { return false }
+  next = heights[min(step + 1, heights.size - 1)]
+  (position - exact_height(heights[step], next, ms % step_ms, step_ms)).abs() <= 65536 / 200
+}
+
+// A cam's edge is straight from one step to the next.
+spec fn exact_height(from: Int, to: Int, since_ms: Int, step_ms: StepMs) -> Int {
+  opaque
+  65536 * from + (65536 * (to - from) * since_ms).floor_div(step_ms)
+}
+
+proof fn is_within_step(step: Int, since_ms: Int, step_ms: StepMs) {
+  require 0 <= step, 0 <= since_ms < step_ms
+  claim (step * step_ms + since_ms) / step_ms == step
+    and (step * step_ms + since_ms) % step_ms == since_ms
 }

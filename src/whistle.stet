@@ -3,7 +3,7 @@
 import math { tau }
 import random
 import ./fixed { Fraction }
-import ./movement { Frame }
+import ./movement { FineHeight, Frame }
 import ./pitch
 
 pub const samples_per_ms = 48
@@ -62,7 +62,20 @@ pub type Whistle { voice: Voice = Voice {}, phase: u32 = 0, elapsed_ms: Size = 0
 pub fn Whistle.new() -> Whistle { Whistle {} }
 
 // Returns the sound of the next millisecond.
-pub fn Whistle.blow(edit self, frame: Frame) -> Samples { @move_toward(voice_of(frame)) }
+pub fn Whistle.blow(edit self, frame: Frame) -> Samples {
+  claim is_in_tune(@voice.speed, frame.piston)
+
+  @move_toward(voice_of(frame))
+}
+
+// The pipe sounds 1046.5 Hz at its full 340 units, and higher in proportion as the piston shortens
+// it. It's never sharp, and at most 1.1% flat.
+spec fn is_in_tune(speed: Int, piston: Int) -> Bool {
+  opaque
+  played = speed * 48_000 * (340 * 65536 - piston)
+  exact = (170 * 2093 * 65536) << 32
+  989 * exact <= 1000 * played and played <= exact
+}
 
 // The same, once the movement has stopped.
 pub fn Whistle.ring_out(edit self) -> Samples { @move_toward(Voice { speed: @voice.speed }) }
@@ -70,20 +83,35 @@ pub fn Whistle.ring_out(edit self) -> Samples { @move_toward(Voice { speed: @voi
 // The sound that the whistle would settle on if the movement stayed as it is.
 fn voice_of(frame: Frame) -> Voice {
   jet = fixed.times(frame.valve, fixed.sqrt(frame.pressure))
-  length = pitch.full_length * fixed.one - frame.piston
-  hertz = pitch.hertz_times_length * fixed.one * fixed.one / length
-  blown_hertz = fixed.times(hertz, fixed.between(unblown_pitch, fixed.one, jet))
 
   // A breath swells and fades.
   inhaling = if frame.breath is some(part) { 4 * fixed.times(part, fixed.one - part) } else { 0 }
   Voice {
-    speed: (blown_hertz << (32 - fixed.bits)) / (1000 * samples_per_ms),
+    speed: speed_at(frame.piston, jet),
     tone: jet,
     noise: fixed.times(jet, hiss_level) + fixed.times(inhaling, breath_level),
   }
 }
 
+fn speed_at(piston: FineHeight, jet: Fraction) -> Speed {
+  claim is_in_tune(result, piston)
+
+  length = pitch.full_length * fixed.one - piston
+  hertz = pitch.hertz_times_length * fixed.one * fixed.one / length
+  blown_hertz = fixed.times(hertz, fixed.between(unblown_pitch, fixed.one, jet))
+  speed = (blown_hertz << (32 - fixed.bits)) / (1000 * samples_per_ms)
+  prove is_in_tune(speed, piston) by {
+    prove hertz >= 1046 * 65536
+    prove 9895 * 65536 * hertz * length <= 10000 * 48_000 * speed * length
+      and 48_000 * speed * length <= 65536 * hertz * length
+  }
+
+  speed
+}
+
 fn Whistle.move_toward(edit self, settled: Voice) -> Samples {
+  claim @voice.speed == settled.speed
+
   from = @voice
   @voice = Voice {
     speed: settled.speed,
