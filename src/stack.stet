@@ -13,7 +13,8 @@ spec fn rides_round(lever: Follower, cam: [Height]) -> Bool {
   every angle in 0..360 { rides(lever, cam[angle], cam[(angle + 1) % 360]) }
 }
 
-// For a whole shift, both valve cams are shut and the two piston cams are level with each other.
+// For a whole shift, both valve cams are shut and the two piston cams are at the same height.
+// That height may be changing.
 spec fn is_quiet_change(from: Track, to: Track, shift: Int) -> Bool {
   to.span.start + shift == from.span.end and every step in to.span.start..=from.span.end {
     from.valve[step % 360] == 0

@@ -24,6 +24,14 @@ test "the second track carries on from the angle where the first left off" {
   expect cams.read(210).track == 0 and cams.read(211).track == 1
 }
 
+test "the piston may be moving in a change, and the two piston cams move together" {
+  cams = stack_of("phrase a\nnote C7 1000, pause 50, note C6 1000")
+  expect cams.tracks.map(track => (track.span.start, track.span.end)) == [(0, 210), (200, 410)]
+  for track in cams.tracks {
+    expect track.piston[200..211] == List.filled_by(11, i => u8(170 - 17 * i))
+  }
+}
+
 test "the check rejects a change in a sound, a gap, a track that's too long and a lost ending" {
   strips = samples.tape_of("phrase a\nnote C7 1000, pause 50, note C7 1000")
   expect is_valid_split(strips, [Span { start: 0, end: 210 }, Span { start: 200, end: 410 }], 10)

@@ -1,0 +1,26 @@
+// The brass is cut from what's printed, so these read it back.
+import ./machine { StepMs }
+import ./samples { Part }
+import ./song
+
+test "the printed cams are the stack's, in order and under their own titles" (
+  parts: List<Part>,
+  step_ms: StepMs,
+) {
+  built = bird.build(song.parse(samples.singable_text_of(parts, step_ms)))
+  sections = cams(built).split_text("\n\n").map(section => section.lines())[1..]
+  expect sections.size == built.cams.tracks.size
+
+  for index, track in built.cams.tracks {
+    lines = sections[index]
+    expect lines.size == 39
+    expect lines[0]
+      == "# Played from {track.span.start % 360} degrees round to {track.span.end % 360}."
+    expect lines[1] == "track {index + 1} piston" and heights_in(lines[2..20]) == track.piston
+    expect lines[20] == "track {index + 1} valve" and heights_in(lines[21..]) == track.valve
+  }
+}
+
+fn heights_in(rows: [Str]) -> List<u8> {
+  rows.flat_map(row => row.words().map(word => u8(word.to_int() else panic("it's a number"))))
+}
