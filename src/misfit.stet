@@ -11,7 +11,9 @@ pub type Reason =
   | out_of_air(at_ms: Int)
 
 pub data Misfit { phrase: Text, line_number: Int, reason: Reason }
-pub data Impossible { misfits: List<Misfit> }
+
+// A song is never refused without naming a phrase.
+pub data Impossible { misfits: List<Misfit> } where misfits.size > 0
 
 pub fn Reason.message(self) -> Text {
   match self {
