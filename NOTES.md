@@ -4,6 +4,8 @@
 SPEC.md is a brief, so these were decided without the owner.
 - **Can the followers change tracks at any angle?** Assumed so. Many antique boxes shift only once
   a turn, at a fixed angle, which would mean moving phrases to suit the cams.
+- **May the piston move during a change?** Assumed so, since both its cams are then at the same
+  height. Holding it still would take a longer pause before a leap.
 - **Is a song with one impossible phrase cut without it?** No. The whole song is refused.
 - **What are the box's real dimensions?** None are given. The whistle's range, the air that it uses
   and the spring's strength are plausible guesses, and haven't been measured on a real box.

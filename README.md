@@ -54,21 +54,39 @@ a track, past the last track or short of air, the song is refused:
     songbird: line 2: phrase "leap" is impossible to fit: the followers need 85 ms for this slide
 
 ## What's proved, checked and tested
-**Proved,** of every stack that's cut:
+The proofs start from the song as it's been read, and end at the cams' heights and the whistle's
+pitch. They cover runs that finish, and don't rule out a crash.
+
+**Proved,** of every song that's accepted:
 - No cam rises by more than `climb` or drops by more than `fall` in one degree, all the way round.
-- For the whole of each change, both valve cams are shut and both piston cams are level.
-- Turning the stack gives back the piston's and the valve's planned heights, at every step.
-- It has no more tracks than the box does.
+- For the whole of each change, both valve cams are shut, and the two piston cams are at the same
+  height as each other. The piston may be moving.
+- Every phrase keeps its place. As the stack turns, each note, slide, trill and pause, in each
+  repeat, starts and ends at the step nearest its written time. The valve is shut throughout a
+  pause, and open throughout a sound.
+- In a sound, the piston goes evenly between the heights for its written pitches, as many times as
+  it's written to. Only a slur into the next sound cuts it short, by the fewest steps that will do.
+- The stack has no more tracks than the box does, and each is played for less than a turn.
 
-It's also proved that the bellows never give out more air than was pumped in, and never overfill.
+src/faithful.stet defines playing a song as it's written, and `build` in src/bird.stet claims it.
 
-**Checked on every run.** The proofs about the stack rest on two checks, which stop the program
-if they fail: that each ramp has been given enough steps, and that the search's split is valid.
+**Also proved:**
+- The search finds the fewest tracks, and never refuses a song that has a split that fits the box.
+  That's for the piston's planned path, which is the only one that it tries.
+- Between steps too, the simulated piston and valve are within 1/200 of a unit of the cams' edges.
+- Each millisecond, the whistle's pitch moves to that of the piston's position, or up to 1.1% flat.
+- The bellows never give out more air than was pumped in, and never overfill.
+
+**Checked on every run:**
+- The whole song is simulated before anything is written, and is refused if the air runs out.
+- A refusal names at least one phrase.
 
 **Only tested:**
-- Reading the song, and that the planned heights have each sound at its written time and pitch.
-- That the split has the fewest tracks, and that one is found whenever there is one. These are
-  compared with a plain search. Where in a pause the change goes is tested only by examples.
-- That a phrase that runs out of air is refused, and that each refusal names the right phrases.
-- The spring, the beak, the sound and all that's printed. The whistle is compared with a
-  floating-point version. None of it has been compared with a real box.
+- Reading the song, which includes turning a note's name into hertz.
+- That a refusal for pitch, steepness, length or air is needed, and that each refusal names the
+  right phrases. These are compared with a plain version, in src/plain.tests, on generated songs.
+- How far the valve opens, the piston's path through a pause, and where in a pause a change goes.
+  These are tested only by examples.
+- Turning the whistle's pitch into samples, and its loudness. They're compared with a floating-point
+  version, and the pitch in the WAV file with the written slides and trills.
+- The spring, the beak and all that's printed. None of it has been compared with a real box.
