@@ -85,8 +85,8 @@ src/faithful.stet defines playing a song as it's written, and `build` in src/bir
 - Reading the song, which includes turning a note's name into hertz.
 - That a refusal for pitch, steepness, length or air is needed, and that each refusal names the
   right phrases. These are compared with a plain version, in src/plain.tests, on generated songs.
-- How far the valve opens, the piston's path through a pause, and where in a pause a change goes.
-  These are tested only by examples.
+- How far the valve opens, and the piston's path through a pause. Where in a pause a change goes
+  is tested only by examples.
 - Turning the whistle's pitch into samples, and its loudness. They're compared with a floating-point
   version, and the pitch in the WAV file with the written slides and trills.
 - The spring, the beak and all that's printed. None of it has been compared with a real box.

@@ -35,6 +35,21 @@ test "each setting" {
   }
 }
 
+test "any box can be written down, and is read back the same" (box: Machine) {
+  text = """
+    tracks {box.tracks}
+    step {box.step_ms}
+    shift {box.shift_steps}
+    climb {box.follower.climb}
+    fall {box.follower.fall}
+    bellows {box.bellows_ml}
+    phrase a
+    pause 9
+    """
+
+  expect parse(text).machine == box
+}
+
 test "a byte-order mark and CR LF change nothing" {
   expect parse("\u{feff}phrase a\r\npause 9\r\n") == parse("phrase a\npause 9")
 }

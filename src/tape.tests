@@ -78,3 +78,34 @@ test "every part sounds when and as it's written, or has to be refused" (
 
   expect strips.steps() == (2 * (now_ms + 20) + step_ms) / (2 * step_ms)
 }
+
+type ChirpSteps = Int where 2 <= it <= 120
+
+test "a chirp opens the valve as far and as soon as it can, and shuts it as late" (
+  steps: ChirpSteps,
+) {
+  (climb, fall) = (each(1, 2, 15, 255), each(1, 3, 40, 255))
+  valve = tape_of("climb {climb}\nfall {fall}\nphrase a\nnote C7 {5 * steps}").valve.heights
+
+  // The fastest that the follower could rise from the start, and fall to the end.
+  limits = List.filled_by(steps + 1, step => min(45, min(climb * step, fall * (steps - step))))
+  peak = limits.max() else panic("there are steps")
+  for step, height in valve {
+    expect height <= peak and (height == peak) == (limits[step] == peak)
+  }
+}
+
+test "in a pause, the piston moves evenly to the next sound's pitch" (seed: Int) {
+  text = samples.varied_text(seed)
+  if not plain.out_of_reach(song.parse(text)).is_empty() { return }
+
+  (piston, all) = (tape_of(text).piston.heights, plain.timetable(song.parse(text)))
+  for at, timed in all {
+    if timed.sound != :pause { continue }
+    (from, to) = (Int(piston[timed.start]), Int(piston[timed.end]))
+    if at == 0 or at == all.size - 1 { expect from == to }
+    for step in 0..timed.end - timed.start {
+      expect piston[timed.start + step] == from + (to - from) * step / (timed.end - timed.start)
+    }
+  }
+}
