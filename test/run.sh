@@ -11,3 +11,10 @@ printf 'phrase steep\nslide C6 C8 20\n' | "$PROGRAM" cams - > out 2> err || code
 test "$code" = 1
 test ! -s out
 grep -q 'phrase "steep" is impossible to fit' err
+
+# A song that's read from standard input is still the song.
+cp song kept
+code=0
+"$PROGRAM" cams - -o song < song 2> err || code=$?
+cmp song kept
+test "$code" = 2
