@@ -36,4 +36,5 @@ SPEC.md is a brief, so these were decided without the owner.
 - Impossible phrases are found in four rounds: pitch and steepness, pauses to change in, the number
   of tracks, and air. Only the first round that finds any is reported.
 - The recording runs 41 ms past the song, for the whistle to die away.
-- `--out` is replaced only when the whole output is ready, and may not be the song itself.
+- `--out` is replaced only when the whole output is ready, and may not be the song itself, even
+  by way of `<`. A song that's piped in by another program can't be traced to its file.

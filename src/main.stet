@@ -34,13 +34,16 @@ fn Command.song(self) -> cli.FileOrDash {
 
 type Refusal = not_utf8 | overwrites_song
 
+// Standard input may be redirected from a file. A terminal can be both read and written.
+fn would_overwrite(out: Path, file: cli.FileOrDash) -> Bool {
+  source = io.stat(file.path() else "/dev/stdin") else return false
+  target = io.stat(out) else return false
+  target.kind is :file and target.is_same_file(source)
+}
+
 fn load(options: Options) -> Bird {
   file = options.command.song()
-  if file.path() is some(input)
-      and options.out is some(out)
-      and io.is_same_file(input, out.path()) {
-    fail Refusal.overwrites_song
-  }
+  if options.out is some(out) and would_overwrite(out.path(), file) { fail Refusal.overwrites_song }
 
   reader = io.reader_or_stdin(file.path())
   text = reader.read_all().into_text() else fail Refusal.not_utf8
