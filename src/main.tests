@@ -147,3 +147,13 @@ test "output that can't be written" with scenarios {
     expect run_command("cams song -o missing/out").exit_code == 3
   })
 }
+
+test "an output that can't even be looked at isn't blamed on the song" with scenarios {
+  with_tool(() => {
+    scenarios.main_host().edit_disk(disk => { disk.denied = ["locked"] })
+    expect run_command("cams song -o locked") == CommandResult {
+      exit_code: 3,
+      stderr: "songbird: couldn't write the output: \"locked\": access is denied\n",
+    }
+  })
+}
