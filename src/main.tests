@@ -157,3 +157,19 @@ test "an output that can't even be looked at isn't blamed on the song" with scen
     }
   })
 }
+
+test "whatever is wrong with --out, the exit code is 3" with scenarios {
+  command = each("plan", "cams", "motion", "sing")
+  source = each("song", "-")
+  out = each("locked", "missing/out", "song/out", "folder", "x".repeat(300), "no_room")
+  with_tool(() => {
+    write_file("folder/other", "")
+    scenarios.main_host().edit_disk(disk => {
+      disk.denied = ["locked"]
+      if out == "no_room" { disk.free_bytes = 0 }
+    })
+
+    ran = run_command("{command} {source} -o {out}", input: two_calls)
+    expect ran.exit_code == 3 and ran.stderr.starts_with("songbird: couldn't write the output: ")
+  })
+}
