@@ -32,13 +32,13 @@ fn Command.song(self) -> cli.FileOrDash {
   }
 }
 
-type Refusal = not_utf8 | overwrites_song
+type Refusal = not_utf8 | overwrites_song | unwritable(io.Error)
 
 // Standard input may be redirected from a file. A terminal can be both read and written.
 fn would_overwrite(out: Path, file: cli.FileOrDash) -> Bool {
   source = io.stat(file.path() else "/dev/stdin") else return false
-  target = io.stat(out) else return false
-  target.kind is :file and target.is_same_file(source)
+  existing = io.stat(out) catch problem { fail Refusal.unwritable(problem) }
+  existing is some(target) and target.kind is :file and target.is_same_file(source)
 }
 
 fn load(options: Options) -> Bird {
@@ -63,6 +63,10 @@ fn complain(exit_code: u8, message: Str) -> u8 {
   io.report(exit_code, "songbird: {system.unquoted_line(message)}")
 }
 
+fn report_lost_output(problem: io.Error) -> u8 {
+  complain(exit_output_lost, "couldn't write the output: {problem}")
+}
+
 fn report_misfits(impossible: Impossible) -> u8 {
   for found in impossible.misfits {
     place = "line {found.line_number}: phrase \"{found.phrase}\""
@@ -84,12 +88,13 @@ fn main() -> u8 {
       BadLine(bad) => complain(exit_bad_input, "line {bad.number}: {bad.mistake.message()}")
       Refusal(:not_utf8) => complain(exit_bad_input, "the song isn't UTF-8 text")
       Refusal(:overwrites_song) => complain(exit_bad_input, "--out would overwrite the song")
+      Refusal(:unwritable(problem)) => report_lost_output(problem)
       io.Error(problem) => complain(exit_bad_input, "{problem}")
     }
   }
 
   io.save_or_print(options.out?.path(), add => write(options.command, built, add)) catch e {
-    return complain(exit_output_lost, "couldn't write the output: {e}")
+    return report_lost_output(e)
   }
 
   0
