@@ -24,3 +24,15 @@ test "the printed cams are the stack's, in order and under their own titles" (
 fn heights_in(rows: [Str]) -> List<u8> {
   rows.flat_map(row => row.words().map(word => u8(word.to_int() else panic("it's a number"))))
 }
+
+// The words in each phrase's row of the plan.
+fn phrase_rows(built: Bird) -> List<List<Text>> {
+  tables = plan(built)
+  rows = tables.lines()[3..3 + built.places.size]
+  rows.map(row => row.words().map(word => "{word}"))
+}
+
+test "a phrase that starts as a change ends is on the new track alone" {
+  built = bird.build(song.parse("phrase a\nnote C7 1000, pause 50\nphrase b\nnote C7 1000"))
+  expect phrase_rows(built).map(row => row[3]) == ["1", "2"]
+}
