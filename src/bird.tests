@@ -109,7 +109,7 @@ test "a song that's accepted never lacks air, or changes tracks in a sound" (par
   for ms, frame in frames {
     expect frame.ms == ms and not frame.is_out_of_air
     if ms > 0 and frame.track != frames[ms - 1].track {
-      expect frames[ms - 55..ms - 4].all(crossing => crossing.valve == 0)
+      expect frames[ms - 51..ms].all(crossing => crossing.valve == 0)
     }
   }
 }

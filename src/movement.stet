@@ -32,6 +32,7 @@ pub data Frame {
 // Calls `visit` for each millisecond of the song, and once more for its end.
 pub fn play<E>(cams: Stack, box: Machine, visit: fn(Frame) fails E) {
   claim before show(frame, _) { is_on_cams(frame, cams, box.step_ms) }
+  claim before show(frame, _) { is_on_its_track(frame, cams, box.step_ms) }
 
   wound_ms = box.tracks * steps_per_turn * box.step_ms
   var air = Bellows(box.bellows_ml), beak: Fraction = 0, next = cams.read(0)
@@ -88,6 +89,12 @@ fn show<E>(frame: Frame, visit: fn(Frame) fails E) { visit(frame) }
 spec fn is_on_cams(frame: Frame, cams: Stack, step_ms: StepMs) -> Bool {
   is_on_edge(frame.piston, cams.piston_heights(), frame.ms, step_ms)
     and is_on_edge(frame.valve * valve_open, cams.valve_heights(), frame.ms, step_ms)
+}
+
+// The frame's time is within the part of the song that its track carries.
+spec fn is_on_its_track(frame: Frame, cams: Stack, step_ms: StepMs) -> Bool {
+  track = cams.tracks.get(frame.track) else return false
+  track.span.start * step_ms <= frame.ms <= track.span.end * step_ms
 }
 
 spec fn is_on_edge(position: Int, heights: [Height], ms: Size, step_ms: StepMs) -> Bool {

@@ -1,5 +1,6 @@
 // The brass is cut from what's printed, so these read it back.
 import ./machine { StepMs }
+import ./plain
 import ./samples { Part }
 import ./song
 
@@ -35,4 +36,34 @@ fn phrase_rows(built: Bird) -> List<List<Text>> {
 test "a phrase that starts as a change ends is on the new track alone" {
   built = bird.build(song.parse("phrase a\nnote C7 1000, pause 50\nphrase b\nnote C7 1000"))
   expect phrase_rows(built).map(row => row[3]) == ["1", "2"]
+}
+
+test "each phrase's row has its written time, the tracks that hold its sounds, and its chirps" (
+  seed: Int,
+) {
+  written = song.parse(samples.crowded_text(seed))
+  (built, all) = (bird.build(written), plain.timetable(written))
+  (rows, step_ms) = (phrase_rows(built), written.machine.step_ms)
+
+  for index, (start, end) in plain.places(written) {
+    name = written.phrases[index].name
+    var tracks = List<Int>(), chirps = 0
+    for at, timed in all {
+      if timed.phrase != name or timed.sound == :pause { continue }
+      if at == 0 or all[at - 1].sound == :pause { chirps += 1 }
+      for number, track in built.cams.tracks {
+        if track.span.start < timed.end and timed.start < track.span.end {
+          tracks.push_unique(number + 1)
+        }
+      }
+    }
+
+    shown = match tracks {
+      [] => "-"
+      [only] => "{only}"
+      else => "{tracks[0]}-{tracks[tracks.size - 1]}"
+    }
+
+    expect rows[index][..5] == [name, "{start * step_ms}", "{end * step_ms}", shown, "{chirps}"]
+  }
 }

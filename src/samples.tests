@@ -54,6 +54,28 @@ pub fn singable_text_of(parts: [Part], step_ms: StepMs) -> Text {
   text
 }
 
+// Another song that leaves no reason to refuse it. Its pauses have little or no room to spare for
+// a change, and a phrase may start anywhere, even in a chirp.
+pub fn crowded_text(seed: Int) -> Text {
+  var dice = random.new(seed)
+  (step_ms, shift) = (1 + dice.below(20), one_of(edit dice, [1, 10, 45]))
+  var text = "step {step_ms}\nshift {shift}\nbellows 1000\n"
+  for call in 0..=dice.below(6) {
+    gestures = [
+      "note C7 {(2 + dice.below(150)) * step_ms}",
+      "note C7 {(2 + dice.below(100)) * step_ms}",
+      "pause {(shift + one_of(edit dice, [0, 0, 1, 30])) * step_ms}",
+    ]
+
+    for at, gesture in gestures {
+      if (call, at) == (0, 0) or dice.below(2) == 0 { text.add("phrase {call}.{at}\n") }
+      text.add("{gesture}\n")
+    }
+  }
+
+  text
+}
+
 // Generated parts never repeat, share a phrase or come near their shortest length, and these songs
 // do. Each has its own box and its own habits, so that every verdict comes up often.
 pub fn varied_text(seed: Int) -> Text {
