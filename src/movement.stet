@@ -40,6 +40,8 @@ pub fn play<E>(cams: Stack, box: Machine, visit: fn(Frame) fails E) {
   for step in 0..=cams.steps() {
     invariant next.piston == cams.piston_heights()[step]
       and next.valve == cams.valve_heights()[step]
+    invariant next.track < cams.tracks.size
+      and cams.tracks[next.track].span.start <= step <= cams.tracks[next.track].span.end
 
     here = next
     is_end = step == cams.steps()
@@ -47,6 +49,9 @@ pub fn play<E>(cams: Stack, box: Machine, visit: fn(Frame) fails E) {
 
     for within_step in 0..if is_end { 1 } else { box.step_ms } {
       ms = step * box.step_ms + within_step
+
+      // A track's last step is the last moment that the followers are on it.
+      track = if within_step == 0 { here.track } else { next.track }
       piston = height_between(here.piston, next.piston, within_step, box.step_ms)
       valve = height_between(here.valve, next.valve, within_step, box.step_ms) / valve_open
       proof is_within_step(step, within_step, box.step_ms)
@@ -59,7 +64,7 @@ pub fn play<E>(cams: Stack, box: Machine, visit: fn(Frame) fails E) {
       show(
         Frame {
           ms,
-          track: here.track,
+          track,
           piston,
           valve,
           beak,

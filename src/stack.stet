@@ -140,6 +140,7 @@ pub fn Stack.read(self, step: Size) -> Reading {
   require step <= @steps()
   claim result.track < @tracks.size
   claim @tracks[result.track].span.start <= step <= @tracks[result.track].span.end
+  claim result.track == 0 or @tracks[result.track - 1].span.end < step
   claim result.piston == @piston_heights()[step] and result.valve == @valve_heights()[step]
 
   track =
