@@ -67,3 +67,8 @@ test "each phrase's row has its written time, the tracks that hold its sounds, a
     expect rows[index][..5] == [name, "{start * step_ms}", "{end * step_ms}", shown, "{chirps}"]
   }
 }
+
+test "a phrase that's too brief for a step doesn't show full bellows" {
+  text = "phrase a\nnote C7 1000, pause 100\nphrase b\npause 2\nphrase c\nnote C7 500"
+  expect phrase_rows(bird.build(song.parse(text))).map(row => row[6]) == ["52%", "-", "47%"]
+}
