@@ -1,5 +1,6 @@
 // The brass is cut from what's printed, so these read it back.
 import ./machine { StepMs }
+import ./movement { Frame }
 import ./plain
 import ./samples { Part }
 import ./song
@@ -71,4 +72,23 @@ test "each phrase's row has its written time, the tracks that hold its sounds, a
 test "a phrase that's too brief for a step doesn't show full bellows" {
   text = "phrase a\nnote C7 1000, pause 100\nphrase b\npause 2\nphrase c\nnote C7 500"
   expect phrase_rows(bird.build(song.parse(text))).map(row => row[6]) == ["52%", "-", "47%"]
+}
+
+test "each phrase's row has the breaths and the least air of its own time" (seed: Int) {
+  written = song.parse(samples.crowded_text(seed))
+  built = bird.build(written)
+  (rows, step_ms) = (phrase_rows(built), written.machine.step_ms)
+  var frames = List<Frame>()
+  movement.play(built.cams, built.machine, frame => frames.push(frame))
+
+  for index, (start, end) in plain.places(written) {
+    // The last phrase also has the moment at which the song ends.
+    (from, to) = (start * step_ms, if index + 1 == rows.size { frames.size } else { end * step_ms })
+    breaths = frames[from..to].count(frame => {
+      frame.breath is not none and frames[frame.ms - 1].breath is none
+    })
+
+    least = frames[from..to].map(frame => (F64(frame.fullness) / 655.36).round()).min()
+    expect rows[index][5..] == ["{breaths}", if least is some(air) { "{air}%" } else { "-" }]
+  }
 }

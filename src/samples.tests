@@ -55,7 +55,7 @@ pub fn singable_text_of(parts: [Part], step_ms: StepMs) -> Text {
 }
 
 // Another song that leaves no reason to refuse it. Its pauses have little or no room to spare for
-// a change, and a phrase may start anywhere, even in a chirp.
+// a change, a phrase may start anywhere, even in a chirp, and some phrases round to no steps.
 pub fn crowded_text(seed: Int) -> Text {
   var dice = random.new(seed)
   (step_ms, shift) = (1 + dice.below(20), one_of(edit dice, [1, 10, 45]))
@@ -71,6 +71,8 @@ pub fn crowded_text(seed: Int) -> Text {
       if (call, at) == (0, 0) or dice.below(2) == 0 { text.add("phrase {call}.{at}\n") }
       text.add("{gesture}\n")
     }
+
+    if dice.below(3) == 0 { text.add("phrase {call}.brief\npause 1\n") }
   }
 
   text
