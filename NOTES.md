@@ -35,6 +35,8 @@ SPEC.md is a brief, so these were decided without the owner.
 - The bellows start full. The spring is sized for `tracks` turns, so a larger box tires more slowly.
 - Impossible phrases are found in four rounds: pitch and steepness, pauses to change in, the number
   of tracks, and air. Only the first round that finds any is reported.
+- `plan` counts a chirp in the phrase where it starts, so a phrase that's slurred into may show none.
+  It shows `-` for the tracks of a silent phrase, and for the air of one that rounds to no steps.
 - The recording runs 41 ms past the song, for the whistle to die away.
 - `--out` is replaced only when the whole output is ready, and may not be the song itself, even
   by way of `<`. A song that's piped in by another program can't be traced to its file.

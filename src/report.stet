@@ -15,7 +15,7 @@ type Tally {
   last_track: Size = 0,
   chirps: Size = 0,
   breaths: Size = 0,
-  least_air: Fraction = fixed.one,
+  least_air: Fraction? = none,  // A phrase of pauses alone may round to no steps.
 }
 
 fn tally_phrases(built: Bird) -> List<Tally> {
@@ -30,7 +30,7 @@ fn tally_phrases(built: Bird) -> List<Tally> {
 
     if is_open and not was_open { tally.chirps += 1 }
     if frame.breath == 0 { tally.breaths += 1 }
-    tally.least_air = min(tally.least_air, frame.fullness)
+    tally.least_air = min(tally.least_air else frame.fullness, frame.fullness)
     was_open = is_open
   })
 
@@ -57,7 +57,7 @@ pub fn plan(built: Bird) -> Text {
       tally.tracks(),
       "{tally.chirps}",
       "{tally.breaths}",
-      "{fixed.rounded(100, tally.least_air)}%",
+      if tally.least_air is some(air) { "{fixed.rounded(100, air)}%" } else { "-" },
     ])
   }
 
