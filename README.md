@@ -44,7 +44,7 @@ A pitch is a note such as `F#7` or `Bb6`, or a number of hertz. The whistle play
 Each track has two cams. One pushes the whistle's piston, and the other opens the air valve and the
 beak. The stack turns steadily, and the followers spend less than one turn on each track, so with
 the defaults a song needs a pause of 50 ms at least every 1.7 s or so. songbird uses the fewest
-tracks that it can, and keeps the changes as far from any sound as it can. The spring refills the
+tracks that it can, and keeps the changes away from the ends of their pauses. The spring refills the
 bellows in short breaths, more slowly as it runs down.
 
 A phrase is never moved or simplified to make it fit. If it's too steep, out of range, too long for

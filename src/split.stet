@@ -1,5 +1,5 @@
 // Splits the tape into tracks by dynamic programming. It finds the fewest tracks, and among those
-// splits, the one whose changes keep furthest from any sound.
+// splits, the one whose changes, taken together, keep furthest from the ends of their pauses.
 //
 // Neighboring tracks overlap by the steps that the followers take to cross. Always changing as late
 // as possible would crowd each change against a sound, and would miss some splits altogether.

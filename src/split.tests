@@ -131,3 +131,29 @@ test "it finds the fewest tracks, and refuses only what has no split" (
 test "the same, for varied songs in small boxes" (seed: Int) {
   expect_plain_verdict(samples.varied_text(seed))
 }
+
+// The steps from a change to the nearer end of its pause. A whole turn is as good as any more.
+fn margin_of(valve: [u8], change: Span) -> Int {
+  before = valve[..change.start].reversed().find_where(height => height > 0) else change.start
+  after = valve[change.end + 1..]
+  min(360, min(before, after.find_where(height => height > 0) else after.size))
+}
+
+test "no change could go anywhere else and be further from the ends of its pause" (seed: Int) {
+  text = samples.crowded_text(seed)
+  (written, strips) = (song.parse(text), samples.tape_of(text))
+  (valve, shift) = (strips.valve.heights, written.machine.shift_steps)
+  spans = split(strips, score.arrange(written).places, written.machine)
+
+  for i in 1..spans.size {
+    chosen = margin_of(valve, Span { start: spans[i].start, end: spans[i - 1].end })
+    for start in spans[i - 1].start..spans[i].end - shift {
+      var moved = copy spans
+      moved[i - 1].end = start + shift
+      moved[i].start = start
+      if is_valid_split(strips, moved, shift) {
+        expect margin_of(valve, Span { start, end: start + shift }) <= chosen
+      }
+    }
+  }
+}
