@@ -173,3 +173,10 @@ test "whatever is wrong with --out, the exit code is 3" with scenarios {
     expect ran.exit_code == 3 and ran.stderr.starts_with("songbird: couldn't write the output: ")
   })
 }
+
+test "--out is the old file or the whole new one, whatever stops the command" with scenarios {
+  with_tool(() => {
+    write_file("out", "earlier")
+    scenarios.check_all_or_nothing("{each("cams", "sing")} song -o out")
+  })
+}
