@@ -6,6 +6,18 @@ SPEC.md is a brief, so these were decided without the owner.
   a turn, at a fixed angle, which would mean moving phrases to suit the cams.
 - **May the piston move during a change?** Assumed so, since both its cams are then at the same
   height. Holding it still would take a longer pause before a leap.
+- **Should the piston try other paths through a pause, to make a song fit?** It doesn't, so rule 4
+  holds only for its even path. `slide C8 C6 1680, pause 500, note C8 500` is refused, though the
+  piston could start back sooner, as it does with `pause 100`, which fits.
+- **Should the bellows fill right up in a long pause?** They don't, since the feeder waits until
+  there's room for all its 4 ml. So a longer rest can leave less air: with `bellows 8`,
+  `note C7 900, pause 600, note C7 1450` is sung, and with `pause 800` it's refused.
+- **How much of a sound may a slur take?** All but a step for each leg, with no warning. In
+  `note C6 90, note C8 100`, C6 is held for 5 ms and the rest is a slide. It could be refused instead.
+- **May a trill fall faster than it climbs?** Assumed not, so `trill C6 C8 120 1` is refused, though
+  the follower can do it, as in `slide C6 C8 85, slide C8 C6 35`.
+- **Does a song's last pause have to be cut?** Assumed so, and `note C7 1500, pause 1000` takes a
+  second track, which is blank. The box could stop after the last sound instead.
 - **Is a song with one impossible phrase cut without it?** No. The whole song is refused.
 - **What are the box's real dimensions?** None are given. The whistle's range, the air that it uses
   and the spring's strength are plausible guesses, and haven't been measured on a real box.
@@ -31,6 +43,8 @@ SPEC.md is a brief, so these were decided without the owner.
 - In a pause the piston moves evenly to the next sound's pitch. No other path is tried when splitting.
 - A track may change in any pause, even inside a phrase. A pause at the start or the end of the song
   takes up room like any other, and a long one runs over blank tracks.
+- The search adds up a risk for each change, which grows toward either end of its pause, even the
+  start or the end of the song. So one change may be tight, where that leaves others more room.
 - A very short chirp doesn't open the valve all the way, so it's quieter.
 - The bellows start full. The spring is sized for `tracks` turns, so a larger box tires more slowly.
 - Impossible phrases are found in four rounds: pitch and steepness, pauses to change in, the number

@@ -72,8 +72,9 @@ src/faithful.stet defines playing a song as it's written, and `build` in src/bir
 
 **Also proved:**
 - The search finds the fewest tracks, and never refuses a song that has a split that fits the box.
-  That's for the piston's planned path, which is the only one that it tries.
-- Between steps too, the simulated piston and valve are within 1/200 of a unit of the cams' edges.
+  That's with the piston moving evenly through each pause. A song that needs another path is refused.
+- Between steps too, the simulated piston and valve are within 1/200 of a unit of the cams' edges,
+  and the simulation is always on a track that carries that moment of the song.
 - Each millisecond, the whistle's pitch moves to that of the piston's position, or up to 1.1% flat.
 - The bellows never give out more air than was pumped in, and never overfill.
 
@@ -85,8 +86,8 @@ src/faithful.stet defines playing a song as it's written, and `build` in src/bir
 - Reading the song, which includes turning a note's name into hertz.
 - That a refusal for pitch, steepness, length or air is needed, and that each refusal names the
   right phrases. These are compared with a plain version, in src/plain.tests, on generated songs.
-- How far the valve opens, and the piston's path through a pause. Where in a pause a change goes
-  is tested only by examples.
+- How far the valve opens, the piston's path through a pause, and where in a pause a change goes.
 - Turning the whistle's pitch into samples, and its loudness. They're compared with a floating-point
   version, and the pitch in the WAV file with the written slides and trills.
+- That `--out` never replaces the song, and is never left half written.
 - The spring, the beak and all that's printed. None of it has been compared with a real box.
