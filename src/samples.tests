@@ -61,8 +61,9 @@ pub fn crowded_text(seed: Int) -> Text {
   (step_ms, shift) = (1 + dice.below(20), one_of(edit dice, [1, 10, 45]))
   var text = "step {step_ms}\nshift {shift}\nbellows 1000\n"
   for call in 0..=dice.below(6) {
+    // With the change before it, a call always takes less than a turn.
     gestures = [
-      "note C7 {(2 + dice.below(150)) * step_ms}",
+      "note C7 {(2 + dice.below(130)) * step_ms}",
       "note C7 {(2 + dice.below(100)) * step_ms}",
       "pause {(shift + one_of(edit dice, [0, 0, 1, 30])) * step_ms}",
     ]
