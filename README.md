@@ -47,11 +47,26 @@ the defaults a song needs a pause of 50 ms at least every 1.7 s or so. songbird 
 tracks that it can, and keeps the changes away from the ends of their pauses. The spring refills the
 bellows in short breaths, more slowly as it runs down.
 
-A phrase is never moved or simplified to make it fit. If it's too steep, out of range, too long for
-a track, past the last track or short of air, the song is refused:
+The box's dimensions are guesses. The whistle's range, the air that it uses, the feeder and the
+spring's strength haven't been measured on a real box.
+
+## Limits that you may run into
+A phrase is never moved or simplified to make it fit. If even one is too steep, out of range, too
+long for a track, past the last track or short of air, the whole song is refused:
 
     $ printf 'phrase leap\nslide C6 C8 20\n' | tmp/main plan -
     songbird: line 2: phrase "leap" is impossible to fit: the followers need 85 ms for this slide
+
+- **A track also needs room for the piston's way back** to where it began, since a cam is a wheel.
+  The piston goes evenly through a pause, and no other path is tried. That's why
+  `slide C8 C6 1680, pause 500, note C8 500` is refused: when the change ends, the piston is still
+  too low to get back to C8 in the rest of the turn. With `pause 100` it rises sooner, and fits.
+- **The followers may change tracks at any angle,** and the piston may move meanwhile. The cams won't
+  suit a box that shifts only at one angle.
+- **A trill goes up and down in equal times,** so `trill C6 C8 120 1` is refused. For a faster fall,
+  write slides, as in `slide C6 C8 85, slide C8 C6 35`.
+- **A last pause is cut like any other,** so `note C7 1500, pause 1000` takes a second track, which
+  is blank. To save the brass, leave the pause out.
 
 ## What's proved, checked and tested
 The proofs start from the song as it's been read, and end at the cams' heights and the whistle's
