@@ -126,6 +126,59 @@ test "each of the other refusals names all its phrases, and says why" with scena
   })
 }
 
+test "a rest fills the bellows for the next note" with scenarios {
+  with_tool(() => {
+    text = "bellows 8\nphrase a\nnote C7 900, pause 800, note C7 1450\n"
+    expect run_command("plan -", input: text) == CommandResult {
+      stdout: """
+        The song takes 3150 ms, and uses 2 of 8 tracks.
+
+        phrase  from ms  to ms  tracks  chirps  breaths  least air
+        a             0   3150     1-2       2       10         4%
+
+        track  from ms  to ms  degrees used
+        1            0   1405           281
+        2         1355   3150           359
+
+        """,
+    }
+  })
+}
+
+test "after a much longer rest, the spring is too tired for that note" with scenarios {
+  with_tool(() => {
+    expect refusal_of("bellows 8\nphrase a\nnote C7 900, pause 5000, note C7 1450\n") == """
+      songbird: line 2: phrase "a" is impossible to fit: the bellows run out of air at 7065 ms
+
+      """
+  })
+}
+
+test "plan counts the breaths that follow short strokes" with scenarios {
+  with_tool(() => {
+    text = """
+      phrase call
+      note C7 100, pause 500
+      phrase rest
+      pause 100
+      phrase scolding
+      6x slide C8 F7 30, pause 40
+      """
+    expect run_command("plan -", input: text).stdout == """
+      The song takes 1120 ms, and uses 1 of 8 tracks.
+
+      phrase    from ms  to ms  tracks  chirps  breaths  least air
+      call            0    600       1       1        1        87%
+      rest          600    700       -       0        0       100%
+      scolding      700   1120       1       6        3        95%
+
+      track  from ms  to ms  degrees used
+      1            0   1120           224
+
+      """
+  })
+}
+
 fn bad_input(message: Str) -> CommandResult {
   CommandResult { exit_code: 2, stderr: "songbird: {message}\n" }
 }
