@@ -1,6 +1,7 @@
 // Turns the stack, a millisecond at a time. It knows only the cams, and not the written song. The
 // governor holds the speed steady, so the spring's weakening shows only in the bellows.
 import ./bellows { Bellows }
+import ./faithful { is_shut }
 import ./fixed { Fraction }
 import ./follower { Height }
 import ./machine { Machine, StepMs, steps_per_turn }
@@ -33,6 +34,7 @@ pub data Frame {
 pub fn play<E>(cams: Stack, box: Machine, visit: fn(Frame) fails E) {
   claim before show(frame, _) { is_on_cams(frame, cams, box.step_ms) }
   claim before show(frame, _) { is_on_its_track(frame, cams, box.step_ms) }
+  claim before show(frame, _) { is_full_if_rested(frame, cams.valve_heights(), box) }
 
   wound_ms = box.tracks * steps_per_turn * box.step_ms
   var air = Bellows(box.bellows_ml), beak: Fraction = 0, next = cams.read(0)
@@ -100,6 +102,17 @@ spec fn is_on_cams(frame: Frame, cams: Stack, step_ms: StepMs) -> Bool {
 spec fn is_on_its_track(frame: Frame, cams: Stack, step_ms: StepMs) -> Bool {
   track = cams.tracks.get(frame.track) else return false
   track.span.start * step_ms <= frame.ms <= track.span.end * step_ms
+}
+
+// Whatever was sung before it, and however tired the spring, a rest fills the bellows within 100 ms
+// for each of their milliliters, and 700 ms more.
+spec fn is_full_if_rested(frame: Frame, valve: [Height], box: Machine) -> Bool {
+  every start in 0..valve.size {
+    if is_shut(valve, start, frame.ms.ceil_div(box.step_ms))
+        and frame.ms - start * box.step_ms >= 100 * box.bellows_ml + 700 {
+      frame.fullness == fixed.one
+    }
+  }
 }
 
 spec fn is_on_edge(position: Int, heights: [Height], ms: Size, step_ms: StepMs) -> Bool {

@@ -1,5 +1,6 @@
 import ./bird
 import ./machine { StepMs }
+import ./plain
 import ./samples { Part }
 import ./song
 
@@ -35,5 +36,24 @@ test "at every millisecond, the followers are on the cams" (parts: List<Part>, s
     expect frame.ms == ms
     expect (F64(frame.piston) / 65536.0 - height_at(track.piston, degrees)).abs() < 0.001
     expect (F64(frame.valve) / 65536.0 * 45.0 - height_at(track.valve, degrees)).abs() < 0.002
+  }
+}
+
+type SmallBellows = Int where 5 <= it <= 20
+
+// The cams are cut for large bellows, so the small ones that play them may run out.
+test "at every millisecond, the air and the breaths are a plain version's" (
+  parts: List<Part>,
+  step_ms: StepMs,
+  bellows_ml: SmallBellows,
+) {
+  text = samples.singable_text_of(parts, step_ms)
+  built = bird.build(song.parse(text))
+  box = Machine { ..built.machine, bellows_ml }
+  frames = frames_of(built.cams, box)
+  for ms, air in plain.air_supply(samples.tape_of(text).valve.heights, box) {
+    frame = frames[ms]
+    expect (frame.fullness, frame.breath is not none, frame.is_out_of_air)
+      == (air.fullness, air.is_breathing, air.is_short)
   }
 }

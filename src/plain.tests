@@ -170,12 +170,16 @@ pub fn has_cams(text: Str) -> Bool {
     .has(strips.steps())
 }
 
-// Each millisecond at which the valve asks for more air than there is. Air is in nanoliters, and
-// fractions are in 65536ths, rounded down.
-fn gasps(valve: [u8], box: Machine) -> List<Int> {
+pub data Air { fullness: Int, is_breathing: Bool, is_short: Bool }
+
+// The bellows in each millisecond of the song. Air is in nanoliters, and fractions are in 65536ths,
+// rounded down.
+pub fn air_supply(valve: [u8], box: Machine) -> List<Air> {
   full = box.bellows_ml * 1_000_000
-  var air = full, in_feeder = 0, breath_left_ms = 0, found = List<Int>()
+  var air = full, in_feeder = 0, breath_left_ms = 0, found = List<Air>()
   for ms in 0..(valve.size - 1) * box.step_ms {
+    (step, part) = (ms / box.step_ms, ms % box.step_ms * 65536 / box.step_ms)
+    opening = (Int(valve[step]) * (65536 - part) + Int(valve[step + 1]) * part) / 45
     torque = 65536 + ((-19661 * (ms * 65536 / (box.tracks * 360 * box.step_ms))) >> 16)
     if breath_left_ms > 0 {
       breath_left_ms -= 1
@@ -187,12 +191,14 @@ fn gasps(valve: [u8], box: Machine) -> List<Int> {
       if in_feeder == 0 { breath_left_ms = 100 }
     } else if full - air >= 4_000_000 {
       in_feeder = 4_000_000
+    } else if opening == 0 {
+      in_feeder = full - air
     }
 
-    (step, part) = (ms / box.step_ms, ms % box.step_ms * 65536 / box.step_ms)
-    opening = (Int(valve[step]) * (65536 - part) + Int(valve[step + 1]) * part) / 45
     wanted = 24_000 * opening / 65536 * (pressure(air, full) * 65536).isqrt() / 65536
-    if wanted > air { found.push(ms) } else { air -= wanted }
+    is_short = wanted > air
+    if not is_short { air -= wanted }
+    found.push(Air { fullness: air * 65536 / full, is_breathing: breath_left_ms > 0, is_short })
   }
 
   found
@@ -204,11 +210,11 @@ fn pressure(air: Int, full: Int) -> Int { 39321 + 26215 * (air * 65536 / full) /
 // The phrases that run out of air, given the valve's height at each step.
 pub fn short_of_air(written: Song, valve: [u8]) -> List<Misfit> {
   step_ms = written.machine.step_ms
-  moments = gasps(valve, written.machine)
+  supply = air_supply(valve, written.machine)
   var found = List<Misfit>()
   for index, (start, end) in places(written) {
-    ms = moments.first_where(at => start * step_ms <= at < end * step_ms) else continue
-    found.push(misfit_of(written.phrases[index], :out_of_air(ms)))
+    late_ms = supply[start * step_ms..end * step_ms].find_where(air => air.is_short) else continue
+    found.push(misfit_of(written.phrases[index], :out_of_air(start * step_ms + late_ms)))
   }
 
   found
