@@ -12,6 +12,7 @@ None.
    with the piston going evenly through each pause, since no other path is tried.
 5. The bird never sings on air that it doesn't have.
 6. What I hear is what the cams would play.
+7. A long enough rest always leaves the bellows full, and never overfull.
 
 ## Other rules
 - Each gesture starts and ends at the step nearest its written time, counted from the start of the
@@ -30,6 +31,10 @@ None.
   start or the end of the song. So one change may be tight, where that leaves others more room.
 - A very short chirp doesn't open the valve all the way, so it's quieter.
 - The bellows start full. The spring is sized for `tracks` turns, so a larger box tires more slowly.
+- While the valve is open, a waiting feeder needs room for all its 4 ml. In any millisecond when the
+  valve is shut, it starts a stroke for whatever room there is, up to 4 ml. With none, it waits.
+- A short stroke has the same timing and rate as any other, and is finished even if the valve opens.
+  The usual breath follows, and is counted, shown and heard.
 - The box's dimensions are guesses, and are called so: the whistle's range, the air that it uses,
   the feeder and the spring's strength.
 - One impossible phrase refuses the whole song.

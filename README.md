@@ -45,7 +45,8 @@ Each track has two cams. One pushes the whistle's piston, and the other opens th
 beak. The stack turns steadily, and the followers spend less than one turn on each track, so with
 the defaults a song needs a pause of 50 ms at least every 1.7 s or so. songbird uses the fewest
 tracks that it can, and keeps the changes away from the ends of their pauses. The spring refills the
-bellows in short breaths, more slowly as it runs down.
+bellows in strokes of up to 4 ml, each followed by a breath of 100 ms. During a sound it waits for
+room for a whole stroke, and in a pause it fills whatever room there is.
 
 The box's dimensions are guesses. The whistle's range, the air that it uses, the feeder and the
 spring's strength haven't been measured on a real box.
@@ -65,6 +66,10 @@ long for a track, past the last track or short of air, the whole song is refused
   suit a box that shifts only at one angle.
 - **A trill goes up and down in equal times,** so `trill C6 C8 120 1` is refused. For a faster fall,
   write slides, as in `slide C6 C8 85, slide C8 C6 35`.
+- **The spring pumps more slowly as it runs down,** even in a pause. A long rest fills the bellows,
+  but a long sound after it can still run out of air: with `bellows 8`,
+  `note C7 900, pause 800, note C7 1450` is sung, and with `pause 5000` it's refused. More `tracks`
+  give the box a longer spring.
 - **A last pause is cut like any other,** so `note C7 1500, pause 1000` takes a second track, which
   is blank. To save the brass, leave the pause out.
 
@@ -92,6 +97,8 @@ src/faithful.stet defines playing a song as it's written, and `build` in src/bir
   and the simulation is always on a track that carries that moment of the song.
 - Each millisecond, the whistle's pitch moves to that of the piston's position, or up to 1.1% flat.
 - The bellows never give out more air than was pumped in, and never overfill.
+- A rest fills them right up, whatever came before it. That takes at most 100 ms for each of their
+  milliliters, and 700 ms more. How much sooner it happens is only tested.
 
 **Checked on every run:**
 - The whole song is simulated before anything is written, and is refused if the air runs out.

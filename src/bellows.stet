@@ -18,7 +18,7 @@ const empty_pressure = fixed.percent(60)
 // The share of the spring's full torque that it takes to hold back full pressure.
 const back_torque = fixed.percent(40)
 
-// A latch holds the feeder until the reservoir has room for all of it.
+// A latch holds the feeder until the reservoir has room for its next stroke.
 type Feeder = latched | squeezing(left_nl: Size) | breathing(elapsed_ms: Size)
 
 pub type Bellows {
@@ -32,6 +32,8 @@ pub type Bellows {
   claim @sung_nl + @air_nl == @pumped_nl
   claim @capacity_nl > 0 and @air_nl <= @capacity_nl
   claim if @feeder is :squeezing(left_nl) { @air_nl + left_nl <= @capacity_nl }
+  claim if @feeder is :squeezing(left_nl) { 0 < left_nl <= feeder_nl }
+  claim if @feeder is :breathing(elapsed_ms) { elapsed_ms < breath_ms }
 
 // The box fills its reservoir before the cams start to turn.
 pub fn Bellows.new(size: BellowsMl) -> Bellows {
@@ -48,13 +50,22 @@ pub fn Bellows.breath(self) -> Fraction? {
   if @feeder is :breathing(elapsed_ms) { fixed.ratio(elapsed_ms, breath_ms) } else { none }
 }
 
-// Runs the feeder for a millisecond.
-pub fn Bellows.pump(edit self, torque: Fraction) {
+// Runs the feeder for a millisecond. While the valve is open it waits for room for a whole stroke,
+// and while it's shut a short one will do.
+pub fn Bellows.pump(edit self, torque: Fraction, opening: Fraction) {
   require torque > back_torque
-  claim @sung_nl == old @sung_nl
+  claim @sung_nl == old @sung_nl and @capacity_nl == old @capacity_nl
+  claim if opening == 0 and torque >= fixed.percent(70) {
+    @ms_to_fill() <= max(0, (old self).ms_to_fill() - 1)
+  }
 
   match @feeder {
-    :latched => if @air_nl + feeder_nl <= @capacity_nl { @feeder = :squeezing(feeder_nl) }
+    :latched => {
+      stroke_nl = min(@capacity_nl - @air_nl, feeder_nl)
+      if stroke_nl == feeder_nl or (opening == 0 and stroke_nl > 0) {
+        @feeder = :squeezing(stroke_nl)
+      }
+    }
     :squeezing(left_nl) => {
       drive = torque - fixed.times(back_torque, @pressure())
       pushed = min(left_nl, fixed.times(feeder_nl_per_ms, drive))
@@ -79,11 +90,36 @@ fn Bellows.demand_nl(self, opening: Fraction) -> Size {
 pub fn Bellows.blow(edit self, opening: Fraction) -> Bool {
   claim result == ((old self).demand_nl(opening) <= old @air_nl)
   claim @sung_nl == old @sung_nl + if result { (old self).demand_nl(opening) } else { 0 }
-  claim @pumped_nl == old @pumped_nl
+  claim @pumped_nl == old @pumped_nl and @capacity_nl == old @capacity_nl
+  claim if opening == 0 { self == old self }
 
   wanted = @demand_nl(opening)
   if wanted > @air_nl { return false }
   @air_nl -= wanted
   @sung_nl += wanted
   true
+}
+
+// The rest is for claims.
+
+// This far into a rest, the bellows are on course to fill in the time allowed for their size.
+pub spec fn Bellows.has_rested(self, size: BellowsMl, rest_ms: Int) -> Bool {
+  @capacity_nl == size * nl_per_ml and @ms_to_fill() <= max(0, 100 * size + 700 - rest_ms)
+}
+
+// The longest that a rest can take to fill the reservoir. With 70% of its torque, the spring still
+// pushes 14,000 nl a millisecond, so a stroke and its breath are over within 400 ms.
+spec fn Bellows.ms_to_fill(self) -> Int {
+  opaque
+
+  claim 0 <= result <= 400 * (1 + @capacity_nl.ceil_div(feeder_nl))
+  claim if result == 0 { @air_nl == @capacity_nl }
+
+  (busy_ms, coming_nl) = match @feeder {
+    :latched => (0, 0)
+    :squeezing(left_nl) => (left_nl.ceil_div(14_000) + breath_ms, left_nl)
+    :breathing(elapsed_ms) => (breath_ms - elapsed_ms, 0)
+  }
+
+  busy_ms + 400 * (@capacity_nl - @air_nl - coming_nl).ceil_div(feeder_nl)
 }

@@ -1,6 +1,6 @@
 test "full bellows are still" {
   var bellows = Bellows(16)
-  for _ in 0..1000 { bellows.pump(fixed.one) }
+  for _ in 0..1000 { bellows.pump(fixed.one, 0) }
   expect bellows == Bellows(16) and bellows.pressure() == fixed.one
 }
 
@@ -14,8 +14,8 @@ test "an open valve lets out 24 ml a second at full pressure, and a shut one non
 fn refill(torque: Fraction) -> (Int, Int) {
   var bellows = Bellows(16), ms = 0, breaths = 0
   while bellows.blow(fixed.one) {}
-  while ms == 0 or bellows.feeder != :latched or bellows.air_nl + feeder_nl <= bellows.capacity_nl {
-    bellows.pump(torque)
+  while bellows.feeder != :latched or bellows.air_nl < bellows.capacity_nl {
+    bellows.pump(torque, 0)
     ms += 1
     if bellows.breath() == 0 { breaths += 1 }
   }
@@ -26,6 +26,19 @@ fn refill(torque: Fraction) -> (Int, Int) {
 test "a weaker spring takes the same breaths more slowly" {
   (fresh_ms, fresh_breaths) = refill(fixed.one)
   (tired_ms, tired_breaths) = refill(fixed.percent(70))
-  expect fresh_breaths == 3 and tired_breaths == 3
-  expect fresh_ms < 700 and tired_ms > 850
+  expect fresh_breaths == 4 and tired_breaths == 4
+  expect fresh_ms < 900 and tired_ms > 1280
+}
+
+test "a short stroke waits for the valve to shut, and is finished even if it opens again" {
+  var bellows = Bellows(16)
+  expect bellows.blow(fixed.one) and bellows.blow(fixed.one)
+  bellows.pump(fixed.one, 1)
+  expect bellows.feeder == :latched
+
+  bellows.pump(fixed.one, 0)
+  expect bellows.feeder == :squeezing(bellows.sung_nl)
+
+  for _ in 0..2 { bellows.pump(fixed.one, fixed.one) }
+  expect bellows.fullness() == fixed.one and bellows.breath() == 0
 }

@@ -18,8 +18,8 @@ test "plan shows the phrases and the tracks" with scenarios {
       The song takes 2000 ms, and uses 2 of 8 tracks.
 
       phrase   from ms  to ms  tracks  chirps  breaths  least air
-      hello          0   1100       1       1        2        69%
-      goodbye     1100   2000       2       1        3        51%
+      hello          0   1100       1       1        3        69%
+      goodbye     1100   2000       2       1        3        50%
 
       track  from ms  to ms  degrees used
       1            0    775           155
@@ -50,7 +50,7 @@ test "motion has a row for each step" with scenarios {
       20,1,182,100,24,0,98,100
       25,1,185,51,22,0,98,100
       30,1,189,0,14,0,97,100
-      35,1,189,0,7,0,97,100
+      35,1,189,0,7,0,98,100
 
       """
   })

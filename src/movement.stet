@@ -38,18 +38,25 @@ pub fn play<E>(cams: Stack, box: Machine, visit: fn(Frame) fails E) {
 
   wound_ms = box.tracks * steps_per_turn * box.step_ms
   var air = Bellows(box.bellows_ml), beak: Fraction = 0, next = cams.read(0)
+  spec valves = cams.valve_heights()
 
   for step in 0..=cams.steps() {
     invariant next.piston == cams.piston_heights()[step]
       and next.valve == cams.valve_heights()[step]
     invariant next.track < cams.tracks.size
       and cams.tracks[next.track].span.start <= step <= cams.tracks[next.track].span.end
+    invariant air.has_rested(box.bellows_ml, rest_ms(valves, step * box.step_ms, box.step_ms))
 
     here = next
     is_end = step == cams.steps()
     if not is_end { next = cams.read(step + 1) }
 
     for within_step in 0..if is_end { 1 } else { box.step_ms } {
+      invariant air.has_rested(
+        box.bellows_ml,
+        rest_ms(valves, step * box.step_ms + within_step, box.step_ms),
+      )
+
       ms = step * box.step_ms + within_step
 
       // A track's last step is the last moment that the followers are on it.
@@ -59,7 +66,7 @@ pub fn play<E>(cams: Stack, box: Machine, visit: fn(Frame) fails E) {
       proof is_within_step(step, within_step, box.step_ms)
       torque = fixed.between(fixed.one, unwound_torque, fixed.ratio(ms, wound_ms))
 
-      air.pump(torque)
+      air.pump(torque, valve)
       has_air = air.blow(valve)
       beak += (valve - beak) / beak_lag_ms
 
@@ -107,12 +114,18 @@ spec fn is_on_its_track(frame: Frame, cams: Stack, step_ms: StepMs) -> Bool {
 // Whatever was sung before it, and however tired the spring, a rest fills the bellows within 100 ms
 // for each of their milliliters, and 700 ms more.
 spec fn is_full_if_rested(frame: Frame, valve: [Height], box: Machine) -> Bool {
-  every start in 0..valve.size {
-    if is_shut(valve, start, frame.ms.ceil_div(box.step_ms))
-        and frame.ms - start * box.step_ms >= 100 * box.bellows_ml + 700 {
-      frame.fullness == fixed.one
-    }
+  if rest_ms(valve, frame.ms + 1, box.step_ms) >= 100 * box.bellows_ml + 700 {
+    frame.fullness == fixed.one
   }
+}
+
+// How long the valve has been shut, once so many milliseconds have been played.
+spec fn rest_ms(valve: [Height], played_ms: Int, step_ms: StepMs) -> Int {
+  claim result >= 0
+
+  ms = played_ms - 1
+  if ms < 0 or not is_shut(valve, ms / step_ms, ms.ceil_div(step_ms)) { return 0 }
+  rest_ms(valve, ms, step_ms) + 1
 }
 
 spec fn is_on_edge(position: Int, heights: [Height], ms: Size, step_ms: StepMs) -> Bool {
@@ -132,4 +145,5 @@ proof fn is_within_step(step: Int, since_ms: Int, step_ms: StepMs) {
   require 0 <= step, 0 <= since_ms < step_ms
   claim (step * step_ms + since_ms) / step_ms == step
     and (step * step_ms + since_ms) % step_ms == since_ms
+    and (step * step_ms + since_ms).ceil_div(step_ms) == if since_ms == 0 { step } else { step + 1 }
 }
