@@ -179,6 +179,36 @@ test "plan counts the breaths that follow short strokes" with scenarios {
   })
 }
 
+test "a slur that would take more than half of a sound is refused" with scenarios {
+  (line, needed) = each(
+    ("note C6 90, note C8 100", "170 ms for this note"),
+    ("note C6 165, note C8 100", "170 ms for this note"),
+    ("slide F7 C8 65, note C6 100", "70 ms for this slide"),
+  )
+
+  with_tool(() => {
+    expect refusal_of("phrase a\n{line}\n")
+      == "songbird: line 2: phrase \"a\" is impossible to fit: the followers need {needed}\n"
+  })
+}
+
+test "a slur may take exactly half of a sound" with scenarios {
+  with_tool(() => {
+    expect run_command("plan -", input: "phrase a\nnote C6 170, note C8 100\n") == CommandResult {
+      stdout: """
+        The song takes 270 ms, and uses 1 of 8 tracks.
+
+        phrase  from ms  to ms  tracks  chirps  breaths  least air
+        a             0    270       1       1        0        75%
+
+        track  from ms  to ms  degrees used
+        1            0    270            54
+
+        """,
+    }
+  })
+}
+
 fn bad_input(message: Str) -> CommandResult {
   CommandResult { exit_code: 2, stderr: "songbird: {message}\n" }
 }
