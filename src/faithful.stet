@@ -92,7 +92,8 @@ pub spec fn makes_leg(piston: [Height], path: Path, start: Int, end: Int, leg: I
 }
 
 // The piston makes every leg of a sound, evenly. If another sound touches it, its last steps slur
-// to that one's pitch, as quickly as the follower allows.
+// to that one's pitch, as quickly as the follower allows. At least half its steps are left for what
+// was written.
 pub spec fn piston_plays(
   piston: [Height],
   lever: Follower,
@@ -106,6 +107,7 @@ pub spec fn piston_plays(
   target = if next is some(touching) { touching.from } else { last }
   slur_start = end - leap_steps(lever, last, target)
   0 < path.legs <= slur_start - start
+    and end - slur_start <= slur_start - start
     and is_ramp(piston, slur_start, end, last, target)
     and every leg in 1..=path.legs { makes_leg(piston, path, start, slur_start, leg) }
 }

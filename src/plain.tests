@@ -104,7 +104,9 @@ fn fault(all: [Timed], at: Int, box: Machine) -> Reason? {
     }
 
     kind = if turns.size > 2 { "trill" } else if turns[0] == turns[1] { "note" } else { "slide" }
-    needed = max(2, slowest * (turns.size - 1) + leap(all, at, at + 1, box))
+    slur = leap(all, at, at + 1, box)
+    needed = max(2, slowest * (turns.size - 1) + slur)
+    while slur > needed - slur { needed += 1 }
   }
 
   if all[at].end - all[at].start >= needed { none } else { :too_brief(kind, needed * box.step_ms) }

@@ -109,3 +109,21 @@ test "in a pause, the piston moves evenly to the next sound's pitch" (seed: Int)
     }
   }
 }
+
+type Pitch = Int where 1047 <= it <= 4186
+type NoteSteps = Int where 2 <= it <= 40
+
+// This looks only at the piston's cam, and doesn't rest on the plain version.
+test "a note that's slurred holds its pitch for half its time, or its phrase is refused" (
+  held: Pitch,
+  next: Pitch,
+  steps: NoteSteps,
+) {
+  text = "phrase a\nnote {held} {5 * steps}\nphrase b\nnote {next} 100"
+  piston = tape_of(text).piston.heights catch Impossible(impossible) {
+    expect impossible.misfits.map(found => found.phrase) == ["a"] and 5 * steps < 170
+    return
+  }
+
+  expect piston[..steps.ceil_div(2) + 1].all(height => height == pitch.height_of(held))
+}
