@@ -13,6 +13,8 @@ None.
 5. The bird never sings on air that it doesn't have.
 6. What I hear is what the cams would play.
 7. A long enough rest always leaves the bellows full, and never overfull.
+8. Every sound keeps at least half its time for what I wrote, or I'm told that its phrase is
+   impossible to fit.
 
 ## Other rules
 - Each gesture starts and ends at the step nearest its written time, counted from the start of the
@@ -23,6 +25,8 @@ None.
 - A trill ends on its first pitch, and goes up and down in equal times. A faster fall takes slides.
 - Sounds with no pause between them are one chirp. If their pitches differ, the first is shortened
   by the time that the piston needs to reach the second.
+- That slur may take at most half the sound's steps, after rounding, and exactly half is allowed.
+  Otherwise the sound is refused in the first round, with the fewest whole steps that would do.
 - In a pause the piston moves evenly to the next sound's pitch.
 - A track may change in any pause, even inside a phrase. The followers may cross at any angle, and
   the piston may move meanwhile.

@@ -64,6 +64,9 @@ long for a track, past the last track or short of air, the whole song is refused
   too low to get back to C8 in the rest of the turn. With `pause 100` it rises sooner, and fits.
 - **The followers may change tracks at any angle,** and the piston may move meanwhile. The cams won't
   suit a box that shifts only at one angle.
+- **A slur may take at most half of a sound.** Where two sounds touch, the first gives up its last
+  steps for the piston to reach the second. From C6 to C8 that's 85 ms, so `note C6 90, note C8 100`
+  is refused, and `note C6 170, note C8 100` fits.
 - **A trill goes up and down in equal times,** so `trill C6 C8 120 1` is refused. For a faster fall,
   write slides, as in `slide C6 C8 85, slide C8 C6 35`.
 - **The spring pumps more slowly as it runs down,** even in a pause. A long rest fills the bellows,
@@ -85,7 +88,8 @@ pitch. They cover runs that finish, and don't rule out a crash.
   repeat, starts and ends at the step nearest its written time. The valve is shut throughout a
   pause, and open throughout a sound.
 - In a sound, the piston goes evenly between the heights for its written pitches, as many times as
-  it's written to. Only a slur into the next sound cuts it short, by the fewest steps that will do.
+  it's written to. Only a slur into the next sound cuts it short, by the fewest steps that will do,
+  and never by more than half its steps.
 - The stack has no more tracks than the box does, and each is played for less than a turn.
 
 src/faithful.stet defines playing a song as it's written, and `build` in src/bird.stet claims it.

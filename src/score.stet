@@ -115,7 +115,10 @@ fn steps_needed(before: Stroke?, stroke: Stroke?, after: Stroke?, lever: Followe
 
   there = lever.steps_needed(sung.from, sung.to)
   back = if sung.legs > 1 { lever.steps_needed(sung.to, sung.from) } else { 0 }
-  travel = sung.legs * max(1, max(there, back)) + sung.slur_steps(after, lever)
+  slur = sung.slur_steps(after, lever)
+
+  // What was written keeps at least as many steps as the slur takes.
+  travel = max(sung.legs * max(1, max(there, back)), slur) + slur
   max(2, travel)  // The valve needs one step to open and another to shut.
 }
 
@@ -179,7 +182,8 @@ pub spec fn leg_steps(path: Path, lever: Follower) -> Int {
 
 pub spec fn least_steps(before: Path?, path: Path?, after: Path?, lever: Follower) -> Int {
   sung = path else return max(1, steps_between(before, after, lever))
-  max(2, sung.legs * leg_steps(sung, lever) + steps_between(path, after, lever))
+  slur = steps_between(path, after, lever)
+  max(2, max(sung.legs * leg_steps(sung, lever) + slur, 2 * slur))
 }
 
 pub spec fn has_time(cues: [Cue], at: Int, lever: Follower) -> Bool {

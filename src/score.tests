@@ -33,7 +33,9 @@ test "a gesture that's too brief says how long it needs, and that's enough" {
     ("slide C8 C6 MS", "slide", 35),
     ("note C7 MS", "note", 10),
     ("trill G7 C7 MS 3", "trill", 120),
-    ("note C6 MS, note C7 10", "note", 65),
+    ("note C6 MS, note C7 10", "note", 120),
+    ("trill C6 D6 MS 1, note C7 10", "trill", 120),
+    ("slide C6 C8 MS, note C6 10", "slide", 120),
     ("note C6 10, pause MS, note C7 10", "pause", 60),
   )
 
