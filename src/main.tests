@@ -209,6 +209,15 @@ test "a slur may take exactly half of a sound" with scenarios {
   })
 }
 
+test "a pause that runs on into a phrase too long for any box isn't blamed" with scenarios {
+  with_tool(() => {
+    expect refusal_of("phrase a\nnote C7 100, pause 2\nphrase b\n1000x pause 10000\n") == """
+      songbird: line 3: phrase "b" is impossible to fit: it would end after the last of even 256 tracks
+
+      """
+  })
+}
+
 fn bad_input(message: Str) -> CommandResult {
   CommandResult { exit_code: 2, stderr: "songbird: {message}\n" }
 }
