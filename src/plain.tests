@@ -117,13 +117,18 @@ fn misfit_of(phrase: Phrase, take reason: Reason) -> Misfit {
 }
 
 // The first fault on each line, and then the phrases that even the largest box couldn't finish.
+// Those have no other faults, but they're still what follows the rest.
 pub fn out_of_reach(written: Song) -> List<Misfit> {
   var held = copy written.phrases
   while held.sum(length_ms) > 256 * 360 * written.machine.step_ms { _ = held.pop() }
 
-  all = timetable(Song { machine: written.machine, phrases: held })
+  all = timetable(written)
   var found = List<Misfit>()
   for at, timed in all {
+    if not held.any(phrase => phrase.lines.any(line => line.number == timed.line_number)) {
+      continue
+    }
+
     reason = fault(all, at, written.machine) else continue
     if found.any(earlier => earlier.line_number == timed.line_number) { continue }
     found.push(Misfit { phrase: timed.phrase, line_number: timed.line_number, reason })

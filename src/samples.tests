@@ -107,6 +107,24 @@ pub fn varied_text(seed: Int) -> Text {
   text
 }
 
+// A song that usually passes the end of the largest box, and does so among brief gestures.
+pub fn overlong_text(seed: Int) -> Text {
+  var dice = random.new(seed)
+  step_ms = 1 + dice.below(20)
+  lead_ms = 256 * 360 * step_ms - dice.below(30 * step_ms)
+  var text =
+    "step {step_ms}\nclimb {one_of(edit dice, [1, 15, 255])}\nphrase lead\npause {lead_ms}\n"
+  for line in 0..12 {
+    if dice.below(2) == 0 { text.add("phrase {line}\n") }
+    most_steps = one_of(edit dice, [1, 1, 6, 20, 400])
+    habits = Habits { step_ms, least_steps: 0, most_steps, lowest: 1000, pitches: 3200 }
+    gestures = List.filled_by(1 + dice.below(2), _ => habits.gesture(edit dice))
+    text.add("{one_of(edit dice, [1, 1, 3])}x {gestures.join(", ")}\n")
+  }
+
+  text
+}
+
 fn one_of(edit dice: random.Rng, choices: [Int]) -> Int { choices[dice.below(choices.size)] }
 
 data Habits { step_ms: Int, least_steps: Int, most_steps: Int, lowest: Int, pitches: Int }

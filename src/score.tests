@@ -75,3 +75,21 @@ test "it refuses just the lines that a plain version does, and places the rest a
   expect expected.is_empty()
   expect arranged.places.map(place => (place.start, place.end)) == plain.places(written)
 }
+
+test "a phrase that's too long for any box doesn't change the verdict on those before it" (
+  seed: Int,
+) {
+  text = samples.overlong_text(seed)
+  expect misfits_in(text)
+    == plain.out_of_reach(song.parse(text)).map(found => (found.line_number, found.reason))
+}
+
+// This doesn't rest on the plain version.
+test "a phrase has the same faults whether the next is too long for any box or not" {
+  ending = each("", ", pause 2", ", pause 40", ", note C6 90")
+  opening = each("pause 1", "pause 45", "9x pause 5", "pause 5\nphrase c\npause 5", "note C8 50")
+  text = "phrase a\nnote C6 200{ending}\nphrase b\n{opening}\nnote C8 50\n"
+  overlong = misfits_in("{text}1000x pause 10000")
+  expect overlong.filter(((line, _)) => line == 2)
+    == misfits_in(text).filter(((line, _)) => line == 2)
+}
