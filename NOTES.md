@@ -44,6 +44,8 @@ None.
 - One impossible phrase refuses the whole song.
 - Impossible phrases are found in four rounds: pitch and steepness, pauses to change in, the number
   of tracks, and air. Only the first round that finds any is reported.
+- A phrase that ends past even the largest box is named only for that. The phrases before it are
+  judged as usual, so a pause runs on into it, and a slur or a leap into it needs its time.
 - `plan` counts a chirp in the phrase where it starts, so a phrase that's slurred into may show none.
   It shows `-` for the tracks of a silent phrase, and for the air of one that rounds to no steps.
 - The recording runs 41 ms past the song, for the whistle to die away.

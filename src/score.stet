@@ -6,7 +6,7 @@ import ./follower { Follower, Height, leap_steps }
 import ./machine { Machine, StepMs }
 import ./misfit { Misfit, Reason }
 import ./pitch { Hertz }
-import ./song { Count, Gesture, Line, Song, Sound }
+import ./song { Count, Gesture, Line, Phrase, Song, Sound }
 
 // Where a phrase starts and ends, in steps from the start of the song.
 pub data Place { name: Text, line_number: Int, start: Size, end: Size }
@@ -56,13 +56,15 @@ pub fn Stroke.slur_steps(self, next: Stroke?, lever: Follower) -> Size {
 pub fn arrange(written: Song) -> Score {
   claim if succeeds { is_score_of(result, written) }
 
-  (timeline, places) = place_gestures(written)
+  var (timeline, places) = place_gestures(written)
+  placed_entries = timeline.entries.size
+  timeline.look_ahead(written.phrases, places.size)
   entries = timeline.entries
   cues =
     entries.map(entry => Cue { stroke: stroke_of(entry.sound), start: entry.start, end: entry.end })
 
   var misfits = List<Misfit>()
-  for at, entry in entries {
+  for at, entry in entries[..placed_entries] {
     invariant if misfits.is_empty() {
       every done in 0..at {
         has_time(cues, done, written.machine.follower)

@@ -93,3 +93,10 @@ test "a phrase has the same faults whether the next is too long for any box or n
   expect overlong.filter(((line, _)) => line == 2)
     == misfits_in(text).filter(((line, _)) => line == 2)
 }
+
+test "only the start of an endless phrase is looked at" {
+  huge = Int.max_value()
+  line = each("{huge}x pause 1", "pause {huge}, note C8 5", "pause 90, note C8 {huge}")
+  expect misfits_in("climb 1\nphrase a\nnote C7 100, pause 400\nphrase b\n{line}")
+    == [(4, :past_largest_box)]
+}

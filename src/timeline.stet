@@ -55,6 +55,31 @@ fn Timeline.add_line(edit self, phrase: Size, line: Line) {
   }
 }
 
+// A gesture's needs depend on what follows it, even in phrases that are too long to lay out. This
+// adds them as far as their first sound, and for at most a turn, which is time for any leap.
+fn Timeline.look_ahead(edit self, phrases: [Phrase], first: Size) {
+  claim if first == phrases.size { self == old self }
+
+  until_ms = @ms + machine.steps_per_turn * @step_ms
+  for index in first..phrases.size {
+    for line in phrases[index].lines {
+      for _ in 0..line.times {
+        for gesture in line.gestures {
+          @add(index, line.number, shortened(gesture, until_ms - @ms))
+          if gesture.sound is not :pause or @ms == until_ms { return }
+        }
+      }
+    }
+  }
+}
+
+// It keeps its pitches. As in any song, a trill has no more shakes than milliseconds.
+fn shortened(gesture: Gesture, most_ms: Count) -> Gesture {
+  ms = min(gesture.ms, most_ms)
+  :trill(from, to, shakes) = gesture.sound else return Gesture { ..gesture, ms }
+  Gesture { sound: :trill(from, to, min(shakes, ms)), ms }
+}
+
 // It stops before the first phrase that no box is large enough to finish.
 fn place_gestures(written: Song) -> (Timeline, List<Place>) {
   claim result.0.step_ms == written.machine.step_ms and result.1.size <= written.phrases.size
