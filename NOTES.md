@@ -34,7 +34,8 @@ None.
 - The search adds up a risk for each change, which grows toward either end of its pause, even the
   start or the end of the song. So one change may be tight, where that leaves others more room.
 - A very short chirp doesn't open the valve all the way, so it's quieter.
-- The bellows start full. The spring is sized for `tracks` turns, so a larger box tires more slowly.
+- The bellows start full. The spring is sized for `tracks` turns, whatever the `step`, so a larger
+  box tires more slowly.
 - While the valve is open, a waiting feeder needs room for all its 4 ml. In any millisecond when the
   valve is shut, it starts a stroke for whatever room there is, up to 4 ml. With none, it waits.
 - A short stroke has the same timing and rate as any other, and is finished even if the valve opens.

@@ -56,6 +56,36 @@ test "motion has a row for each step" with scenarios {
   })
 }
 
+test "motion shows a fast box's spring running down sooner" with scenarios {
+  with_tool(() => {
+    expect run_command("motion -", input: "step 2\ntracks 1\nphrase a\nnote C7 40\n").stdout == """
+      ms,track,piston,valve_percent,beak_degrees,breathing,air_percent,spring_percent
+      0,1,170,0,0,0,100,100
+      2,1,170,33,2,0,100,100
+      4,1,170,67,6,0,100,100
+      6,1,170,100,11,0,99,100
+      8,1,170,100,15,0,99,100
+      10,1,170,100,19,0,99,100
+      12,1,170,100,21,0,99,99
+      14,1,170,100,23,0,98,99
+      16,1,170,100,25,0,98,99
+      18,1,170,100,26,0,98,99
+      20,1,170,100,27,0,97,99
+      22,1,170,100,28,0,97,99
+      24,1,170,100,28,0,97,99
+      26,1,170,100,29,0,96,99
+      28,1,170,100,29,0,96,99
+      30,1,170,100,29,0,96,99
+      32,1,170,100,29,0,96,99
+      34,1,170,100,30,0,95,99
+      36,1,170,100,30,0,95,99
+      38,1,170,51,27,0,95,98
+      40,1,170,0,22,0,95,98
+
+      """
+  })
+}
+
 test "cams lists 360 heights for each of a track's two cams" with scenarios {
   with_tool(() => {
     lines = copy run_command("cams song").stdout

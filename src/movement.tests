@@ -1,5 +1,5 @@
 import ./bird
-import ./machine { StepMs }
+import ./machine { StepMs, TrackCount }
 import ./plain
 import ./samples { Part }
 import ./song
@@ -55,5 +55,16 @@ test "at every millisecond, the air and the breaths are a plain version's" (
     frame = frames[ms]
     expect (frame.fullness, frame.breath is not none, frame.is_out_of_air)
       == (air.fullness, air.is_breathing, air.is_short)
+  }
+}
+
+test "at any speed, the spring loses 30% of its torque over one turn for each track" (
+  tracks: TrackCount,
+) {
+  step_ms = each(1..21)
+  built = bird.build(song.parse("step {step_ms}\ntracks {tracks}\nphrase a\npause {359 * step_ms}"))
+  for frame in frames_of(built.cams, built.machine) {
+    turns = F64(frame.ms) / F64(360 * step_ms)
+    expect (F64(frame.torque) - 65536.0 * (1.0 - 0.3 * turns / F64(tracks))).abs() < 2.0
   }
 }
