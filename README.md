@@ -58,17 +58,21 @@ long for a track, past the last track or short of air, the whole song is refused
     $ printf 'phrase leap\nslide C6 C8 20\n' | tmp/main plan -
     songbird: line 2: phrase "leap" is impossible to fit: the followers need 85 ms for this slide
 
+- **Times are rounded to steps.** A sound needs at least two, and a pause at least one. A pause also
+  needs time for the piston to reach the next sound.
 - **A track also needs room for the piston's way back** to where it began, since a cam is a wheel.
   The piston goes evenly through a pause, and no other path is tried. That's why
   `slide C8 C6 1680, pause 500, note C8 500` is refused: when the change ends, the piston is still
   too low to get back to C8 in the rest of the turn. With `pause 100` it rises sooner, and fits.
-- **The followers may change tracks at any angle,** and the piston may move meanwhile. The cams won't
-  suit a box that shifts only at one angle.
+- **The followers may change tracks at any angle,** and the piston may move meanwhile. The cams
+  won't suit a box that shifts only at one angle.
 - **A slur may take at most half of a sound.** Where two sounds touch, the first gives up its last
   steps for the piston to reach the second. From C6 to C8 that's 85 ms, so `note C6 90, note C8 100`
   is refused, and `note C6 170, note C8 100` fits.
 - **A trill goes up and down in equal times,** so `trill C6 C8 120 1` is refused. For a faster fall,
   write slides, as in `slide C6 C8 85, slide C8 C6 35`.
+- **Even a short stroke takes a whole breath,** in which nothing is pumped. So with small bellows, a
+  sound that starts during a breath may run out of air.
 - **The spring pumps more slowly as it runs down,** even in a pause. A long rest fills the bellows,
   but a long sound after it can still run out of air: with `bellows 8`,
   `note C7 900, pause 800, note C7 1450` is sung, and with `pause 5000` it's refused. More `tracks`
@@ -88,8 +92,8 @@ pitch. They cover runs that finish, and don't rule out a crash.
   repeat, starts and ends at the step nearest its written time. The valve is shut throughout a
   pause, and open throughout a sound.
 - In a sound, the piston goes evenly between the heights for its written pitches, as many times as
-  it's written to. Only a slur into the next sound cuts it short, by the fewest steps that will do,
-  and never by more than half its steps.
+  it's written to. Only a slur into the next sound cuts it short, by the fewest steps that will
+  do, and never by more than half its steps.
 - The stack has no more tracks than the box does, and each is played for less than a turn.
 
 src/faithful.stet defines playing a song as it's written, and `build` in src/bird.stet claims it.
@@ -116,4 +120,5 @@ src/faithful.stet defines playing a song as it's written, and `build` in src/bir
 - Turning the whistle's pitch into samples, and its loudness. They're compared with a floating-point
   version, and the pitch in the WAV file with the written slides and trills.
 - That `--out` never replaces the song, and is never left half written.
+- When the feeder starts a stroke, and how fast it pumps. The plain version checks each millisecond.
 - The spring, the beak and all that's printed. None of it has been compared with a real box.
