@@ -22,6 +22,7 @@ pub fn build(written: Song) -> Bird {
     result.machine == written.machine
       and result.cams.follower == written.machine.follower
       and result.cams.shift == written.machine.shift_steps
+      and result.cams.changes == written.machine.changes
       and result.cams.tracks.size <= written.machine.tracks
   }
 
@@ -36,8 +37,11 @@ pub fn build(written: Song) -> Bird {
   arranged = score.arrange(written)
   strips = tape.unroll(arranged)
   proof tape.plays_the_song(strips, arranged, written)
-  spans = split.split(strips, arranged.places, box)
-  cams = stack.cut(strips, spans, box.shift_steps)
+  cams = match box.changes {
+    :free => stack.cut(strips, split.split(strips, arranged.places, box), box.shift_steps)
+    :fixed => stack.cut_turns(strips, arranged.steps(), box.shift_steps)
+  }
+
   built = Bird { machine: box, places: arranged.places, cams }
   misfit.refuse_if_any(built.breathless_phrases())
   built

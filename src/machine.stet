@@ -15,10 +15,14 @@ pub type StepMs = Int where 1 <= it <= max_step_ms
 pub type ShiftSteps = Int where 1 <= it <= max_shift_steps
 pub type BellowsMl = Int where min_bellows_ml <= it <= max_bellows_ml
 
+// The followers may change tracks at any angle, or they do so at the end of every turn.
+pub type Changes = free | fixed
+
 pub data Machine {
   tracks: TrackCount = 8,        // Each track has a piston cam and a valve cam.
   step_ms: StepMs = 5,           // The stack takes this long to turn by one degree.
   shift_steps: ShiftSteps = 10,  // The followers take this long to cross to the next track.
   follower: Follower = Follower { climb: 15, fall: 40 },
   bellows_ml: BellowsMl = 16,
+  changes: Changes = :free,
 }

@@ -302,3 +302,49 @@ test "--out is the old file or the whole new one, whatever stops the command" wi
     scenarios.check_all_or_nothing("{each("cams", "sing")} song -o out")
   })
 }
+
+// It stops one step short of `to`.
+fn ramp(from: Int, to: Int, steps: Int) -> List<Int> {
+  List.filled_by(steps, step => from + (to - from) * step / steps)
+}
+
+fn cam_text(title: Str, heights: [Int]) -> Text {
+  rows = heights.chunks(20).map(row => row.map(height => "{height}".pad_start(4)).join(""))
+  "{title}\n{rows.join("\n")}\n"
+}
+
+test "with fixed changes, cams shows whole turns, and the piston parks on each" with scenarios {
+  with_tool(() => {
+    text =
+      "changes fixed\nbellows 100\nphrase a\nslide C7 C8 1500, pause 400, note C6 200, pause 100\n"
+    parked = ramp(170, 170, 10)
+    expect run_command("cams -", input: text) == CommandResult {
+      stdout: [
+        "# Heights in hundredths of a millimeter, one for each degree.\n",
+        "\n# Played from 0 degrees round to 360.\n",
+        cam_text("track 1 piston", ramp(170, 255, 300) + ramp(255, 170, 50) + parked),
+        cam_text(
+          "track 1 valve",
+          ramp(0, 45, 3) + ramp(45, 45, 295) + ramp(45, 0, 2) + ramp(0, 0, 60),
+        ),
+        "\n# Played from 0 degrees round to 80.\n",
+        cam_text("track 2 piston", ramp(170, 0, 20) + ramp(0, 0, 40) + ramp(0, 170, 290) + parked),
+        cam_text(
+          "track 2 valve",
+          ramp(0, 0, 20) + ramp(0, 45, 3) + ramp(45, 45, 35) + ramp(45, 0, 2) + ramp(0, 0, 300),
+        ),
+      ].join(""),
+    }
+  })
+}
+
+test "a chirp that leaves the piston no time to park is refused" with scenarios {
+  with_tool(() => {
+    text =
+      "changes fixed\nbellows 100\nphrase a\nnote C7 1400, pause 100\nphrase b\nslide C7 C6 195\n"
+    expect refusal_of(text) == """
+      songbird: line 5: phrase "b" is impossible to fit: its chirp from 1500 to 1695 ms leaves no room for the track change at 1750 ms
+
+      """
+  })
+}

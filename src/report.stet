@@ -102,7 +102,8 @@ pub fn cams(built: Bird) -> Text {
   var text = "# Heights in hundredths of a millimeter, one for each degree.\n"
   for index, track in built.cams.tracks {
     (start, end) = (track.span.start, track.span.end)
-    text.add("\n# Played from {start % steps_per_turn} degrees round to {end % steps_per_turn}.\n")
+    last_angle = if end - start == steps_per_turn { steps_per_turn } else { end % steps_per_turn }
+    text.add("\n# Played from {start % steps_per_turn} degrees round to {last_angle}.\n")
     add_cam(edit text, "track {index + 1} piston", track.piston)
     add_cam(edit text, "track {index + 1} valve", track.valve)
   }

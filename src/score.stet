@@ -1,11 +1,12 @@
 // Gives each gesture its place among the cam's steps, and checks that the followers can make it.
-part timeline
+part timeline, parking
 
 import ./faithful { Path, gestures_in, gestures_on, path_of, repeated, steps_taken }
 import ./follower { Follower, Height, leap_steps }
-import ./machine { Machine, StepMs }
-import ./misfit { Misfit, Reason }
+import ./machine { Machine, ShiftSteps, StepMs, steps_per_turn }
+import ./misfit { Impossible, Misfit, Reason }
 import ./pitch { Hertz }
+import ./schedule { Slot }
 import ./song { Count, Gesture, Line, Phrase, Song, Sound }
 
 // Where a phrase starts and ends, in steps from the start of the song.
@@ -25,6 +26,7 @@ pub type Score {
   pub readonly follower: Follower,
   pub readonly cues: List<Cue>,
   pub readonly places: List<Place>,
+  pub readonly park: Park?,  // It's none if the changes are free.
 }
   // The cues follow each other with no gap.
   claim every at, cue in @cues {
@@ -40,6 +42,11 @@ pub type Score {
   claim every at in 0..@cues.size { has_time(@cues, at, @follower) }
 
 pub fn Score.steps(self) -> Size { @cues.last()?.end else 0 }
+
+// With fixed changes, the piston has to park after the song has ended.
+pub fn Score.steps_to_cut(self) -> Size {
+  if @park is none { @steps() } else { @steps().round_up(steps_per_turn) }
+}
 
 pub fn Stroke.height_after(self, legs: Int) -> Height {
   if legs % 2 == 0 { @from } else { @to }
@@ -90,7 +97,13 @@ pub fn arrange(written: Song) -> Score {
   }
 
   misfit.refuse_if_any(misfits)
-  Score { follower: written.machine.follower, cues, places }
+  park = park_for(cues, written.machine)
+  if park is some(parked) {
+    times = fit_changes(cues, places, parked, written.machine)
+    refuse_if_out_of_turns(places, times[cues.size], written.machine)
+  }
+
+  Score { follower: written.machine.follower, cues, places, park }
 }
 
 // Returns none for a pause, and for a sound that's out of range.

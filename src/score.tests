@@ -100,3 +100,30 @@ test "only the start of an endless phrase is looked at" {
   expect misfits_in("climb 1\nphrase a\nnote C7 100, pause 400\nphrase b\n{line}")
     == [(4, :past_largest_box)]
 }
+
+test "with fixed changes, a chirp may touch a change at either end, but not enter it" {
+  expect misfits_in("changes fixed\nphrase a\n2x note C7 1750, pause 50") == []
+  expect misfits_in("changes fixed\nphrase a\nnote C7 1755") == [(2, :no_room(0, 1755, 1750))]
+  expect misfits_in("changes fixed\nphrase a\npause 1795\nphrase b\nnote C7 50")
+    == [(4, :no_room(1795, 1845, 1750))]
+}
+
+test "a chirp leaves the piston time to get to park, and to come from it" {
+  expect misfits_in("changes fixed\nphrase a\nslide C7 C6 1690, pause 140, note C8 50") == []
+  expect misfits_in("changes fixed\nphrase a\nslide C7 C6 1695") == [(2, :no_room(0, 1695, 1750))]
+  expect misfits_in("changes fixed\nphrase a\nnote C7 50, pause 3575, note C8 50")
+    == [(2, :no_room(3625, 3675, 3550))]
+}
+
+test "only the phrase where the first chirp in the way starts is named" {
+  calls = "phrase a\nnote C7 50, pause 50\nphrase b\nnote C7 900\nphrase c\nnote C7 900, note C7 50"
+  expect misfits_in("changes fixed\n{calls}\nphrase d\npause 50, note C7 2000")
+    == [(4, :no_room(100, 1950, 1750))]
+}
+
+test "each phrase that ends after the box's last turn is named" {
+  turn = "changes fixed\ntracks 1\nphrase a\nnote C7 50, pause 1750"
+  expect misfits_in(turn) == []
+  expect misfits_in("{turn}\nphrase b\npause 5\nphrase c\npause 1800")
+    == [(5, :out_of_tracks(3, 1)), (7, :out_of_tracks(3, 1))]
+}

@@ -1,5 +1,5 @@
 // Reads a written song. README.md describes the notation.
-import ./machine { Machine }
+import ./machine { Changes, Machine }
 import ./pitch { Hertz }
 
 pub type Count = Int where it >= 1
@@ -42,6 +42,7 @@ pub type Mistake =
   | bad_pitch(Text)
   | bad_count(Text)
   | bad_setting(name: Text, low: Int, high: Int)
+  | bad_changes
   | too_many_shakes
   | late_setting
   | repeated_setting
@@ -59,6 +60,7 @@ pub fn Mistake.message(self) -> Text {
     :bad_pitch(word) => "expected a pitch such as C7, F#7 or 2500, but found \"{word}\""
     :bad_count(word) => "expected a whole number above 0, but found \"{word}\""
     :bad_setting(name, low, high) => "{name} takes one whole number, from {low} to {high}"
+    :bad_changes => "changes takes one word, free or fixed"
     :too_many_shakes => "a trill can't have more shakes than milliseconds"
     :late_setting => "settings have to come before the first phrase"
     :repeated_setting => "this setting was already given"
@@ -69,6 +71,7 @@ pub fn Mistake.message(self) -> Text {
   }
 }
 
+// Every setting but `changes` is a number.
 table Setting | low: Int               | high: Int {
   tracks      | 1                      | machine.max_tracks
   step        | 1                      | machine.max_step_ms
@@ -79,7 +82,7 @@ table Setting | low: Int               | high: Int {
 }
 
 pub fn parse(text: Str) -> Song {
-  var song = Song { machine: Machine {}, phrases: [] }, given = List<Setting>()
+  var song = Song { machine: Machine {}, phrases: [] }, given = List<Text>()
   for index, line in text.trim_prefix("\u{feff}").lines() {
     number = index + 1
     song.add_line(number, without_comment(line), edit given) catch mistake {
@@ -104,14 +107,19 @@ fn without_comment(line: Str) -> Str {
   line
 }
 
-fn Song.add_line(edit self, number: Int, line: Str, edit given: List<Setting>) {
+fn Song.add_line(edit self, number: Int, line: Str, edit given: List<Text>) {
   words = line.words().list()
   first = words.first() else return
-  if Setting.from_name(first) is some(setting) {
+  setting = Setting.from_name(first)
+  if setting is not none or first == "changes" {
     if not @phrases.is_empty() { fail Mistake.late_setting }
-    if given.has(setting) { fail Mistake.repeated_setting }
-    given.push(setting)
-    set(edit @machine, setting, words[1..])
+    if given.has(first) { fail Mistake.repeated_setting }
+    given.push(first)
+    if setting is some(numeric) {
+      set(edit @machine, numeric, words[1..])
+    } else {
+      @machine.changes = parse_changes(words[1..])
+    }
   } else if first == "phrase" {
     if words.size == 1 { fail Mistake.wrong_form("phrase NAME") }
     @phrases.push(Phrase { name: words[1..].join(" "), line_number: number, lines: [] })
@@ -136,6 +144,11 @@ fn set(edit settings: Machine, setting: Setting, words: [Str]) {
     :fall => settings.follower.fall = value
     :bellows => settings.bellows_ml = value
   }
+}
+
+fn parse_changes(words: [Str]) -> Changes {
+  [word] = words else fail Mistake.bad_changes
+  Changes.from_name(word) else fail Mistake.bad_changes
 }
 
 // Reads a line such as "3x slide G7 C7 40, pause 30".

@@ -43,6 +43,7 @@ test "any box can be written down, and is read back the same" (box: Machine) {
     climb {box.follower.climb}
     fall {box.follower.fall}
     bellows {box.bellows_ml}
+    changes {box.changes.name}
     phrase a
     pause 9
     """
@@ -79,6 +80,13 @@ test "each mistake names its line" {
     == "2: a trill can't have more shakes than milliseconds"
   expect complaint("step 4\nstep 4") == "2: this setting was already given"
   expect complaint("phrase a\nstep 4") == "2: settings have to come before the first phrase"
+}
+
+test "changes is a setting like the others, but takes a word" {
+  expect complaint(each("changes", "changes often", "changes 1", "changes fixed free"))
+    == "1: changes takes one word, free or fixed"
+  expect complaint("changes free\nchanges fixed") == "2: this setting was already given"
+  expect complaint("phrase a\nchanges fixed") == "2: settings have to come before the first phrase"
 }
 
 test "no text makes it panic" (text: Text) {

@@ -1,6 +1,6 @@
 // The stack of cams, as it would be cut. Step s of the song is at s % 360 degrees on its track.
 import ./follower { Follower, Height, Profile, rides }
-import ./machine { ShiftSteps, steps_per_turn }
+import ./machine { Changes, ShiftSteps, steps_per_turn }
 import ./tape { Span, Tape }
 
 // A height for each degree.
@@ -31,17 +31,38 @@ spec fn carries(cam: [Height], strip: Profile, span: Span) -> Bool {
 pub type Stack {
   pub readonly follower: Follower,
   pub readonly shift: ShiftSteps,
+  pub readonly changes: Changes,
   pub readonly tracks: List<Track>,
 }
   claim @tracks.size > 0 and @tracks[0].span.start == 0
   claim every track in @tracks {
     rides_round(@follower, track.piston) and rides_round(@follower, track.valve)
   }
-  claim every i in 1..@tracks.size { is_quiet_change(@tracks[i - 1], @tracks[i], @shift) }
+  claim if @changes is :free { has_free_changes(@tracks, @shift) }
+  claim if @changes is :fixed { has_fixed_changes(@tracks, @shift) }
 
-  // A track is played for less than a turn, and one change ends before the next begins.
-  claim every track in @tracks { 0 < track.span.end - track.span.start < 360 }
-  claim every i in 2..@tracks.size { @tracks[i - 2].span.end <= @tracks[i].span.start }
+// Each change is quiet, a track is played for less than a turn, and one change ends before the next
+// begins.
+spec fn has_free_changes(tracks: [Track], shift: Int) -> Bool {
+  (every i in 1..tracks.size { is_quiet_change(tracks[i - 1], tracks[i], shift) })
+    and (every track in tracks { 0 < track.span.end - track.span.start < 360 })
+    and every i in 2..tracks.size { tracks[i - 2].span.end <= tracks[i].span.start }
+}
+
+// Each track plays a turn from 0 degrees, and only the last may stop short. From the start of the
+// change round to 0, every valve cam is shut, and every piston cam is flat and at the same height.
+spec fn has_fixed_changes(tracks: [Track], shift: Int) -> Bool {
+  every i, track in tracks {
+    track.span.start == 360 * i
+      and track.span.start < track.span.end <= 360 * (i + 1)
+      and (track.span.end == 360 * (i + 1) or i == tracks.size - 1)
+      and every angle in 0..360 {
+        if angle == 0 or angle >= 360 - shift {
+          track.valve[angle] == 0 and track.piston[angle] == tracks[0].piston[0]
+        }
+      }
+  }
+}
 
 // The tracks cover the tape, each fits on a wheel, and they overlap by a shift with the valve shut.
 pub fn is_valid_split(strips: Tape, spans: [Span], shift: ShiftSteps) -> Bool {
@@ -61,6 +82,7 @@ pub fn cut(strips: Tape, spans: [Span], shift: ShiftSteps) -> Stack {
   proved require is_valid_split(strips, spans, shift)
   require is_valid_split(strips, spans, shift)
   claim result.follower == strips.piston.follower and result.shift == shift
+  claim result.changes is :free
   claim result.tracks.size == spans.size
 
   // The tracks run to the tape's end, and each has its part of the tape exactly.
@@ -78,9 +100,23 @@ pub fn cut(strips: Tape, spans: [Span], shift: ShiftSteps) -> Stack {
     valve: cut_cam(strips.valve, span),
   })
 
-  cams = Stack { follower: strips.piston.follower, shift, tracks }
+  cams = Stack { follower: strips.piston.follower, shift, changes: :free, tracks }
   proof gives_back(cams, strips)
   cams
+}
+
+// Cuts a track from each turn of a tape, for a song that ends somewhere in the last.
+pub fn cut_turns(strips: Tape, steps: Size, shift: ShiftSteps) -> Stack {
+  tracks = List.filled_by(strips.steps() / steps_per_turn, turn => {
+    (start, end) = (turn * steps_per_turn, (turn + 1) * steps_per_turn)
+    Track {
+      span: Span { start, end: min(end, steps) },
+      piston: copy strips.piston.heights[start..end],
+      valve: copy strips.valve.heights[start..end],
+    }
+  })
+
+  Stack { follower: strips.piston.follower, shift, changes: :fixed, tracks }
 }
 
 proof fn gives_back(cams: Stack, strips: Tape) {

@@ -4,7 +4,7 @@ import ./faithful { Path, leg_end, makes_leg }
 import ./song { Song }
 import ./follower { Follower, Height, Profile }
 import ./machine { steps_per_turn }
-import ./score { Score, Stroke, path_at, path_of_stroke }
+import ./score { Park, Score, Stroke, path_at, path_of_stroke }
 
 // The valve is shut at a height of 0, and wide open at this one.
 pub const valve_open: Height = 45
@@ -32,7 +32,7 @@ pub fn Tape.fits_one_turn(self, span: Span) -> Bool {
 }
 
 pub fn unroll(arranged: Score) -> Tape {
-  claim result.piston.follower == arranged.follower and result.steps() == arranged.steps()
+  claim result.piston.follower == arranged.follower and result.steps() == arranged.steps_to_cut()
   claim every at in 0..arranged.cues.size {
     piston_plays_cue(result.piston.heights, arranged, at)
       and valve_plays_cue(result.valve.heights, arranged, at)
@@ -92,7 +92,7 @@ pub proof fn plays_the_song(strips: Tape, arranged: Score, written: Song) {
 }
 
 fn piston_profile(arranged: Score) -> Profile {
-  claim result.follower == arranged.follower and result.steps() == arranged.steps()
+  claim result.follower == arranged.follower and result.steps() == arranged.steps_to_cut()
   claim every at in 0..arranged.cues.size { piston_plays_cue(result.heights, arranged, at) }
 
   cues = arranged.cues
@@ -112,9 +112,8 @@ fn piston_profile(arranged: Score) -> Profile {
     next = cues.get(at + 1)?.stroke
     if cue.stroke is some(stroke) {
       add_sound(edit piston, stroke, next, cue.end - cue.start)
-    } else {
-      // A pause takes the piston to where the next sound starts.
-      piston.ramp_to(next?.from else piston.last(), cue.end - cue.start)
+    } else if next is some(awaited) {
+      add_silence(edit piston, awaited.from, cue.end, arranged.park)
     }
 
     prove every done in 0..at { piston_plays_cue(piston.heights, arranged, done) } by {
@@ -132,7 +131,20 @@ fn piston_profile(arranged: Score) -> Profile {
     }
   }
 
+  last_height = arranged.park?.height else piston.last()
+  add_silence(edit piston, last_height, arranged.steps_to_cut(), arranged.park)
   piston
+}
+
+// Takes the piston evenly to a height, by way of park if there are fixed changes before the end.
+fn add_silence(edit piston: Profile, to: Height, end: Size, park: Park?) {
+  (first_turn, last_turn) = (piston.steps() / steps_per_turn, end / steps_per_turn)
+  if park is some(parked) and first_turn < last_turn {
+    piston.ramp_to(parked.height, (first_turn + 1) * steps_per_turn - parked.shift - piston.steps())
+    piston.ramp_to(parked.height, last_turn * steps_per_turn - piston.steps())
+  }
+
+  piston.ramp_to(to, end - piston.steps())
 }
 
 // Adds each leg of a sound, and then the slur to the next one if they touch.
@@ -199,7 +211,7 @@ proof fn sound_is_kept(
 
 // Sounds that touch are sung in one breath of air, without shutting the valve.
 fn valve_profile(arranged: Score) -> Profile {
-  claim result.follower == arranged.follower and result.steps() == arranged.steps()
+  claim result.follower == arranged.follower and result.steps() == arranged.steps_to_cut()
   claim every at in 0..arranged.cues.size { valve_plays_cue(result.heights, arranged, at) }
 
   cues = arranged.cues
@@ -226,6 +238,7 @@ fn valve_profile(arranged: Score) -> Profile {
     }
   }
 
+  valve.ramp_to(0, arranged.steps_to_cut() - arranged.steps())
   valve
 }
 

@@ -127,3 +127,21 @@ test "a note that's slurred holds its pitch for half its time, or its phrase is 
 
   expect piston[..steps.ceil_div(2) + 1].all(height => height == pitch.height_of(held))
 }
+
+test "the piston parks from the first change in a silence to the last" {
+  piston =
+    tape_of("changes fixed\nphrase a\nslide C7 C8 1725, pause 1925, note C6 50").piston.heights
+  expect piston[345..351] == [255, 238, 221, 204, 187, 170]
+  expect piston[350..721].all(height => height == 170)
+  expect piston[720..731] == List.filled_by(11, i => u8(170 - 17 * i))
+}
+
+test "it parks after the last sound, wherever in the turn the song ends" {
+  strips = tape_of("changes fixed\nphrase a\nslide C7 C6 900{each("", ", pause 5", ", pause 900")}")
+  expect strips.piston.heights[180..] == List.filled_by(181, i => u8(min(i, 170)))
+  expect strips.valve.heights[180..].all(height => height == 0)
+}
+
+test "in a silent song, it parks at 0" {
+  expect tape_of("changes fixed\nphrase a\npause 1805").piston.heights == List.filled(721, u8(0))
+}
