@@ -348,3 +348,20 @@ test "a chirp that leaves the piston no time to park is refused" with scenarios 
       """
   })
 }
+
+test "a song that stretches past the box's last turn is refused" with scenarios {
+  with_tool(() => {
+    text = "changes fixed\ntracks 2\nbellows 100\nphrase a\n2x note C7 1000, pause 100 to 900\nphrase b\nnote C7 1000\n"
+    expect refusal_of(text) == """
+      songbird: line 6: phrase "b" is impossible to fit: the song needs 3 tracks, and the box has 2
+
+      """
+  })
+}
+
+test "a range without fixed changes is a mistake" with scenarios {
+  with_tool(() => {
+    expect run_command("plan -", input: "phrase a\nnote C7 100, pause 100 to 200\n")
+      == bad_input(`line 2: a pause can have a range only with "changes fixed"`)
+  })
+}

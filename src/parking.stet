@@ -5,57 +5,57 @@ part of score
 pub data Park { height: Height, shift: ShiftSteps }
 
 // A song starts with a sound, or else with the silence before one.
-fn park_for(cues: [Cue], box: Machine) -> Park? {
+fn park_for(strokes: [Stroke?], box: Machine) -> Park? {
   if box.changes is :free { return none }
-  first_sound = cues.get(0)?.stroke else cues.get(1)?.stroke
+  first_sound = stroke_at(strokes, 0) else stroke_at(strokes, 1)
   Park { height: first_sound?.from else 0, shift: box.shift_steps }
 }
 
 // A sound lies between two changes. A chirp also leaves the piston time to come from park, and to
 // get back. That holds even with other chirps between, since it can't go faster by way of them.
-fn slot_of(cues: [Cue], at: Size, park: Park, lever: Follower) -> Slot {
-  steps = cues[at].end - cues[at].start
+fn slot_of(entry: Entry, strokes: [Stroke?], at: Size, park: Park, lever: Follower) -> Slot {
   var slot = Slot {
     first_angle: 0,
     last_angle: steps_per_turn - 1,
-    shortest: steps,
-    longest: steps,
+    shortest: max(entry.shortest(), steps_needed(strokes, at, lever)),
+    longest: entry.longest(),
   }
 
-  sung = cues[at].stroke else return slot
-
-  if cues.get(at - 1)?.stroke is none {
+  sung = strokes[at] else return slot
+  if stroke_at(strokes, at - 1) is none {
     slot.first_angle = lever.steps_needed(park.height, sung.from)
   }
 
-  slot.last_angle = steps_per_turn - park.shift - steps
-  if cues.get(at + 1)?.stroke is none {
+  slot.last_angle = steps_per_turn - park.shift - slot.shortest
+  if stroke_at(strokes, at + 1) is none {
     slot.last_angle -= lever.steps_needed(sung.height_after(sung.legs), park.height)
   }
 
   slot
 }
 
-// Returns the step at which each cue starts, and then the one at which the song ends.
-fn fit_changes(cues: [Cue], places: [Place], park: Park, box: Machine) -> List<Size> {
-  slots = List.filled_by(cues.size, at => slot_of(cues, at, park, box.follower))
+// Returns the step at which each entry starts, and then the one at which the song ends.
+fn fit_changes(written: Song, entries: [Entry], strokes: [Stroke?], park: Park) -> List<Size> {
+  lever = written.machine.follower
+  slots = List.filled_by(entries.size, at => slot_of(entries[at], strokes, at, park, lever))
   if schedule.earliest(slots) is some(times) { return times }
-  fail Impossible { misfits: [chirp_in_the_way(cues, slots, places, box)] }
+  fail Impossible { misfits: [chirp_in_the_way(written, entries, strokes, slots)] }
 }
 
-fn chirp_in_the_way(cues: [Cue], slots: [Slot], places: [Place], box: Machine) -> Misfit {
+fn chirp_in_the_way(written: Song, entries: [Entry], strokes: [Stroke?], slots: [Slot]) -> Misfit {
   var first = schedule.first_to_fail(slots), last = first
-  while cues.get(first - 1)?.stroke is not none { first -= 1 }
-  while cues.get(last + 1)?.stroke is not none { last += 1 }
+  while stroke_at(strokes, first - 1) is not none { first -= 1 }
+  while stroke_at(strokes, last + 1) is not none { last += 1 }
 
   start = (schedule.earliest(slots[..first]) else panic("all before it fit"))[first]
-  end = start + cues[last].end - cues[first].start
+  end = start + entries[last].end.step - entries[first].start.step
   angle = start % steps_per_turn
   change_end = start - angle + if angle < slots[first].first_angle { 0 } else { steps_per_turn }
-  place = places.first_where(one => one.end > cues[first].start) else panic("a phrase has it")
-  place.misfit(
-    :no_room(start * box.step_ms, end * box.step_ms, (change_end - box.shift_steps) * box.step_ms)
-  )
+
+  (box, phrase) = (written.machine, written.phrases[entries[first].phrase])
+  change = change_end - box.shift_steps
+  reason = Reason.no_room(start * box.step_ms, end * box.step_ms, change * box.step_ms)
+  Misfit { phrase: phrase.name, line_number: phrase.line_number, reason }
 }
 
 fn refuse_if_out_of_turns(places: [Place], steps: Size, box: Machine) {

@@ -63,32 +63,23 @@ pub fn Stroke.slur_steps(self, next: Stroke?, lever: Follower) -> Size {
 pub fn arrange(written: Song) -> Score {
   claim if succeeds { is_score_of(result, written) }
 
-  var (timeline, places) = place_gestures(written)
+  box = written.machine
+  var (timeline, passages) = place_gestures(written)
   placed_entries = timeline.entries.size
-  timeline.look_ahead(written.phrases, places.size)
+  timeline.look_ahead(written.phrases, passages.size)
   entries = timeline.entries
-  cues =
-    entries.map(entry => Cue { stroke: stroke_of(entry.sound), start: entry.start, end: entry.end })
+  strokes = entries.map(entry => stroke_of(entry.sound))
 
   var misfits = List<Misfit>()
   for at, entry in entries[..placed_entries] {
-    invariant if misfits.is_empty() {
-      every done in 0..at {
-        has_time(cues, done, written.machine.follower)
-          and (cues[done].stroke is none) == (entries[done].sound is :pause)
-      }
-    }
-
     if misfits.last()?.line_number == entry.line_number { continue }
-    (before, after) = (cues.get(at - 1)?.stroke, cues.get(at + 1)?.stroke)
-    needed = steps_needed(before, cues[at].stroke, after, written.machine.follower)
-    if fault_in(entry, needed, written.machine) is some(reason) {
-      phrase = places[entry.phrase].name
+    if fault_in(entry, steps_needed(strokes, at, box.follower), box) is some(reason) {
+      phrase = written.phrases[entry.phrase].name
       misfits.push(Misfit { phrase, line_number: entry.line_number, reason })
     }
   }
 
-  for phrase in written.phrases[places.size..] {
+  for phrase in written.phrases[passages.size..] {
     misfits.push(Misfit {
       phrase: phrase.name,
       line_number: phrase.line_number,
@@ -97,13 +88,34 @@ pub fn arrange(written: Song) -> Score {
   }
 
   misfit.refuse_if_any(misfits)
-  park = park_for(cues, written.machine)
-  if park is some(parked) {
-    times = fit_changes(cues, places, parked, written.machine)
-    refuse_if_out_of_turns(places, times[cues.size], written.machine)
+
+  park = park_for(strokes, box)
+  times = if park is some(parked) {
+    fit_changes(written, entries, strokes, parked)
+  } else {
+    List.filled_by(entries.size + 1, at => if at == 0 { 0 } else { entries[at - 1].end.step })
   }
 
-  Score { follower: written.machine.follower, cues, places, park }
+  cues = List.filled_by(entries.size, at => Cue {
+    stroke: strokes[at],
+    start: times[at],
+    end: times[at + 1],
+  })
+
+  places = List.filled_by(passages.size, at => Place {
+    name: written.phrases[at].name,
+    line_number: passages[at].line_number,
+    start: passages[at].start.stretched(entries, times),
+    end: passages[at].end.stretched(entries, times),
+  })
+
+  if park is not none { refuse_if_out_of_turns(places, times[entries.size], box) }
+  Score { follower: box.follower, cues, places, park }
+}
+
+// It's none for a pause, and beyond either end of the song.
+fn stroke_at(strokes: [Stroke?], at: Int) -> Stroke? {
+  if 0 <= at < strokes.size { strokes[at] } else { none }
 }
 
 // Returns none for a pause, and for a sound that's out of range.
@@ -119,10 +131,8 @@ fn stroke_of(sound: Sound) -> Stroke? {
   Stroke { from: try pitch.height_of(from), to: try pitch.height_of(to), legs }
 }
 
-fn steps_needed(before: Stroke?, stroke: Stroke?, after: Stroke?, lever: Follower) -> Int {
-  claim result
-    == least_steps(path_of_stroke(before), path_of_stroke(stroke), path_of_stroke(after), lever)
-
+fn steps_needed(strokes: [Stroke?], at: Size, lever: Follower) -> Int {
+  (before, stroke, after) = (stroke_at(strokes, at - 1), strokes[at], stroke_at(strokes, at + 1))
   sung = stroke else {
     // The piston has the whole of a pause to get to the next sound.
     return max(1, if before is some(previous) { previous.slur_steps(after, lever) } else { 0 })
@@ -139,7 +149,7 @@ fn steps_needed(before: Stroke?, stroke: Stroke?, after: Stroke?, lever: Followe
 
 fn fault_in(entry: Entry, steps_needed: Int, box: Machine) -> Reason? {
   if unplayable_pitch(entry.sound) is some(hertz) { return :out_of_range(hertz) }
-  if entry.end - entry.start >= steps_needed { return none }
+  if entry.longest() >= steps_needed { return none }
   :too_brief(entry.sound.kind(), steps_needed * box.step_ms)
 }
 

@@ -127,3 +127,59 @@ test "each phrase that ends after the box's last turn is named" {
   expect misfits_in("{turn}\nphrase b\npause 5\nphrase c\npause 1800")
     == [(5, :out_of_tracks(3, 1)), (7, :out_of_tracks(3, 1))]
 }
+
+// The milliseconds at which each phrase ends, with fixed changes.
+fn ends_of(text: Str) -> List<Int> {
+  score_of("changes fixed\n{text}").places.map(place => place.end * 5)
+}
+
+test "a pause gains whole steps, and never more than its range" {
+  text = "phrase a\nnote C7 1000, pause 102 to MOST\nphrase b\nnote C7 1000"
+  expect ends_of(text.replace("MOST", "802")) == [1800, 2800]
+  expect misfits_in("changes fixed\n{text.replace("MOST", "801")}")
+    == [(4, :no_room(1100, 2100, 1750))]
+}
+
+test "where pauses touch, the later stretches first" {
+  pauses = "phrase b\npause 100 to 900\nphrase c\npause 100\nphrase d\npause 100 to 300"
+  expect ends_of("phrase a\nnote C7 1000\n{pauses}\nphrase e\nnote C7 1000")
+    == [1000, 1400, 1500, 1800, 2800]
+}
+
+test "an early pause stretches for a much later chirp" {
+  expect ends_of("phrase a\nnote C7 100, pause 100 to 2000\nphrase b\n4x note C7 350, pause 100")
+    == [450, 2250]
+}
+
+test "a silence is judged at its longest, and stretches for a leap or for its one step" {
+  expect ends_of("phrase a\nnote C6 50, pause 5 to 45, pause 5 to 40\nphrase b\nnote C8 50")
+    == [135, 185]
+  expect misfits_in("changes fixed\nphrase a\nnote C6 50, pause 5 to 84, note C8 50")
+    == [(3, :too_brief("pause", 85))]
+  expect ends_of("phrase a\npause 1 to 99\nphrase b\nnote C7 50\nphrase c\npause 1 to 99")
+    == [5, 55, 60]
+}
+
+test "a silence that runs on into a phrase too long for any box is judged at its longest" {
+  text = "changes fixed\nphrase a\nnote C6 50, pause 5\nphrase b\npause 5 to 80, note C8 900000"
+  expect misfits_in(text) == [(4, :past_largest_box)]
+}
+
+test "ranges of any width count for nothing toward the largest box" {
+  expect ends_of("phrase a\nnote C7 1000\n9x pause 5 to {Int.max_value()}\nnote C7 1000") == [2800]
+}
+
+test "a refusal has the earlier chirps as early as they fit, and this one as soon as it can follow" {
+  calls = "phrase a\n2x note C7 1000, pause 5 to 900\nphrase b\nnote C8 1745"
+  expect misfits_in("changes fixed\n{calls}") == [(4, :no_room(2830, 4575, 3550))]
+}
+
+test "tracks are counted after stretching, even past the largest box" {
+  expect misfits_in("changes fixed\ntracks 256\nphrase a\n300x note C7 900, pause 5 to 900")
+    == [(3, :out_of_tracks(300, 256))]
+}
+
+test "a stretched song may fill the largest box to its last step" {
+  text = "tracks 256\nphrase a\nnote C7 1000, pause 5 to 900, note C7 1000, pause 458002"
+  expect ends_of(text) == [460_800]
+}

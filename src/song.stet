@@ -3,6 +3,7 @@ import ./machine { Changes, Machine }
 import ./pitch { Hertz }
 
 pub type Count = Int where it >= 1
+pub type Spare = Int where it >= 0
 
 // A note is a slide that goes nowhere.
 pub type Sound =
@@ -10,7 +11,8 @@ pub type Sound =
   | slide(from: Hertz, to: Hertz)
   | trill(from: Hertz, to: Hertz, shakes: Count)
 
-pub data Gesture { sound: Sound, ms: Count }
+// A pause with a range may last up to `spare_ms` longer.
+pub data Gesture { sound: Sound, ms: Count, spare_ms: Spare = 0 }
 pub data Line { number: Int, times: Count, gestures: List<Gesture> }
 pub data Phrase { name: Text, line_number: Int, lines: List<Line> }
 pub data Song { machine: Machine, phrases: List<Phrase> }
@@ -23,7 +25,8 @@ pub fn Sound.kind(self) -> Str {
   }
 }
 
-// Counts down from the limit, since a phrase's own length may be too large for an Int.
+// Takes each pause at its shortest. It counts down from the limit, since a phrase's own length may
+// be too large for an Int.
 pub fn Phrase.ends_within(self, limit_ms: Size) -> Bool {
   var left = limit_ms
   for line in @lines {
@@ -44,6 +47,8 @@ pub type Mistake =
   | bad_setting(name: Text, low: Int, high: Int)
   | bad_changes
   | too_many_shakes
+  | backward_range
+  | range_without_fixed_changes
   | late_setting
   | repeated_setting
   | missing_gesture
@@ -62,6 +67,8 @@ pub fn Mistake.message(self) -> Text {
     :bad_setting(name, low, high) => "{name} takes one whole number, from {low} to {high}"
     :bad_changes => "changes takes one word, free or fixed"
     :too_many_shakes => "a trill can't have more shakes than milliseconds"
+    :backward_range => "a pause's second time can't be below its first"
+    :range_without_fixed_changes => "a pause can have a range only with \"changes fixed\""
     :late_setting => "settings have to come before the first phrase"
     :repeated_setting => "this setting was already given"
     :missing_gesture => "a note, slide, trill or pause is missing"
@@ -124,7 +131,7 @@ fn Song.add_line(edit self, number: Int, line: Str, edit given: List<Text>) {
     if words.size == 1 { fail Mistake.wrong_form("phrase NAME") }
     @phrases.push(Phrase { name: words[1..].join(" "), line_number: number, lines: [] })
   } else {
-    parsed = parse_gestures(number, line, first)
+    parsed = parse_gestures(number, line, first, @machine.changes)
     if @phrases.is_empty() { fail Mistake.outside_phrase }
     @phrases[@phrases.size - 1].lines.push(parsed)
   }
@@ -152,23 +159,26 @@ fn parse_changes(words: [Str]) -> Changes {
 }
 
 // Reads a line such as "3x slide G7 C7 40, pause 30".
-fn parse_gestures(number: Int, line: Str, first_word: Str) -> Line {
+fn parse_gestures(number: Int, line: Str, first_word: Str, changes: Changes) -> Line {
   var times: Count = 1, rest = line
   if first_word[0].is_digit() and first_word.strip_suffix("x") is some(digits) {
     times = parse_count(digits)
     rest = line.trim_start().trim_prefix(first_word)
   }
 
-  Line { number, times, gestures: rest.split(',').map(part => parse_gesture(part.words().list())) }
+  gestures = rest.split(',').map(part => parse_gesture(part.words().list(), changes))
+  Line { number, times, gestures }
 }
 
-fn parse_gesture(words: [Str]) -> Gesture {
+fn parse_gesture(words: [Str], changes: Changes) -> Gesture {
   (sound, ms) = match words {
     ["pause", ms] => (Sound.pause, ms)
+    ["pause", least, "to", most] => return parse_range(least, most, changes)
     ["note", held, ms] => (Sound.slide(parse_pitch(held), parse_pitch(held)), ms)
     ["slide", from, to, ms] => (Sound.slide(parse_pitch(from), parse_pitch(to)), ms)
     ["trill", from, to, ms, shakes] =>
       (Sound.trill(parse_pitch(from), parse_pitch(to), parse_count(shakes)), ms)
+    ["pause", _, "to", ..] => fail Mistake.wrong_form("pause MS to MS")
     ["pause", ..] => fail Mistake.wrong_form("pause MS")
     ["note", ..] => fail Mistake.wrong_form("note PITCH MS")
     ["slide", ..] => fail Mistake.wrong_form("slide FROM TO MS")
@@ -180,6 +190,13 @@ fn parse_gesture(words: [Str]) -> Gesture {
   length = parse_count(ms)
   if sound is :trill(_, _, shakes) and shakes > length { fail Mistake.too_many_shakes }
   Gesture { sound, ms: length }
+}
+
+fn parse_range(least: Str, most: Str, changes: Changes) -> Gesture {
+  ms = parse_count(least)
+  spare_ms = Spare.of(parse_count(most) - ms) else fail Mistake.backward_range
+  if changes is :free { fail Mistake.range_without_fixed_changes }
+  Gesture { sound: :pause, ms, spare_ms }
 }
 
 fn parse_pitch(word: Str) -> Hertz { pitch.parse(word) else fail Mistake.bad_pitch(word) }

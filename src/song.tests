@@ -93,3 +93,21 @@ test "no text makes it panic" (text: Text) {
   _ = complaint(text)
   _ = complaint("phrase a\n{text}")
 }
+
+test "a pause may have a range, whose times may be equal" {
+  song = parse("changes fixed\nphrase a\npause 300 to 900, pause 40 to 40")
+  expect song.phrases[0].lines[0].gestures
+    == [Gesture { sound: :pause, ms: 300, spare_ms: 600 }, Gesture { sound: :pause, ms: 40 }]
+}
+
+test "each mistake in a range names its line" {
+  expect complaint("{each("", "changes free")}\nphrase a\npause 100 to {each(100, 200)}")
+    == `3: a pause can have a range only with "changes fixed"`
+
+  start = "changes fixed\nphrase a\n"
+  expect complaint("{start}pause 100 to 99") == "3: a pause's second time can't be below its first"
+  expect complaint("{start}pause {each("0 to 5", "5 to 0")}")
+    == `3: expected a whole number above 0, but found "0"`
+  expect complaint("{start}pause 5 to{each("", " 6 7")}") == `3: expected "pause MS to MS"`
+  expect complaint("{start}note C7 5 to 9") == `3: expected "note PITCH MS"`
+}

@@ -1,31 +1,59 @@
 // Lays a song's gestures end to end.
 part of score
 
+// A moment between two gestures, with every pause at its shortest. It's in or at the end of the
+// last of so many entries, and the pauses before it may gain `spare` steps in all.
+data Mark { entries: Size, step: Size, spare: i128 }
+
 // A gesture as it was written, once for each time that it's repeated.
-data Entry { phrase: Size, line_number: Int, sound: Sound, start: Size, end: Size }
+data Entry { phrase: Size, line_number: Int, sound: Sound, start: Mark, end: Mark }
+
+fn Entry.shortest(self) -> Int { @end.step - @start.step }
+
+fn Entry.longest(self) -> i128 { @end.spare - @start.spare + @shortest() }
+
+// Where a mark falls, once each entry has been given a time to start and to end. Of the pauses that
+// share an entry, the later stretch first, so a mark moves only by what they can't gain.
+fn Mark.stretched(self, entries: [Entry], times: [Size]) -> Size {
+  if @entries == 0 { return 0 }
+  (entry, start, end) = (entries[@entries - 1], times[@entries - 1], times[@entries])
+  unspent = end - start - entry.shortest() - (entry.end.spare - @spare)
+  start + @step - entry.start.step + Int(max(unspent, 0))
+}
+
+// The gestures between two marks.
+data Passage { line_number: Int, start: Mark, end: Mark }
 
 // The gestures so far, laid end to end. Times are added up in milliseconds and only then rounded,
 // so that errors never build up.
 type Timeline {
-  step_ms: StepMs,
+  box: Machine,
   ms: Size = 0,
   entries: List<Entry> = [],
   gestures: ProofOnly<List<Gesture>> = proof_only([]),
 }
   claim @ms == @gestures.sum(gesture => gesture.ms)
-  claim (@entries.last()?.end else 0) == steps_taken(@gestures, @step_ms)
+  claim (@entries.last()?.end.step else 0) == steps_taken(@gestures, @box.step_ms)
   claim is_in_order(@entries) and @entries.size == cue_count(@gestures)
-  claim every at in 0..@gestures.size { has_gesture(@entries, @gestures, at, @step_ms) }
+  claim every at in 0..@gestures.size { has_gesture(@entries, @gestures, at, @box.step_ms) }
 
-fn Timeline.steps(self) -> Size { @entries.last()?.end else 0 }
+fn Timeline.end(self) -> Mark {
+  @entries.last()?.end else Mark { entries: 0, step: 0, spare: 0 }
+}
 
 fn Timeline.add(edit self, phrase: Size, line_number: Int, gesture: Gesture) {
-  claim @gestures == old @gestures + [gesture] and @step_ms == old @step_ms
+  claim @gestures == old @gestures + [gesture] and @box == old @box
 
-  start = @steps()
+  start = @end()
   @ms += gesture.ms
-  end = (@ms + @step_ms / 2) / @step_ms
-  if gesture.sound is :pause and @entries.last()?.sound == :pause {
+  is_joined = gesture.sound is :pause and @entries.last()?.sound == :pause
+  end = Mark {
+    entries: @entries.size + Int(not is_joined),
+    step: (@ms + @box.step_ms / 2) / @box.step_ms,
+    spare: start.spare + gesture.spare_ms / @box.step_ms,
+  }
+
+  if is_joined {
     @entries[@entries.size - 1].end = end
   } else {
     @entries.push(Entry { phrase, line_number, sound: gesture.sound, start, end })
@@ -33,18 +61,17 @@ fn Timeline.add(edit self, phrase: Size, line_number: Int, gesture: Gesture) {
 
   spec before = @gestures
   @gestures = proof_only(@gestures + [gesture])
-  proof rounds_to_nearest(@gestures, @step_ms)
-  prove end == steps_taken(@gestures, @step_ms) and start <= end
+  proof rounds_to_nearest(@gestures, @box.step_ms)
+  prove end.step == steps_taken(@gestures, @box.step_ms) and start.step <= end.step
   prove every at in 0..=before.size { @gestures[..at] == before[..at] }
   prove @gestures[..before.size + 1] == @gestures and @gestures[..before.size] == before
-  prove every at in 0..before.size { has_gesture(@entries, @gestures, at, @step_ms) } by {
-    prove has_gesture(old @entries, before, at, @step_ms)
+  prove every at in 0..before.size { has_gesture(@entries, @gestures, at, @box.step_ms) } by {
+    prove has_gesture(old @entries, before, at, @box.step_ms)
   }
 }
 
 fn Timeline.add_line(edit self, phrase: Size, line: Line) {
-  claim @gestures == old @gestures + repeated(line.gestures, line.times)
-    and @step_ms == old @step_ms
+  claim @gestures == old @gestures + repeated(line.gestures, line.times) and @box == old @box
 
   for turn in 0..line.times {
     for at, gesture in line.gestures {
@@ -60,7 +87,7 @@ fn Timeline.add_line(edit self, phrase: Size, line: Line) {
 fn Timeline.look_ahead(edit self, phrases: [Phrase], first: Size) {
   claim if first == phrases.size { self == old self }
 
-  until_ms = @ms + machine.steps_per_turn * @step_ms
+  until_ms = @ms + machine.steps_per_turn * @box.step_ms
   for index in first..phrases.size {
     for line in phrases[index].lines {
       for _ in 0..line.times {
@@ -81,18 +108,17 @@ fn shortened(gesture: Gesture, most_ms: Count) -> Gesture {
 }
 
 // It stops before the first phrase that no box is large enough to finish.
-fn place_gestures(written: Song) -> (Timeline, List<Place>) {
-  claim result.0.step_ms == written.machine.step_ms and result.1.size <= written.phrases.size
+fn place_gestures(written: Song) -> (Timeline, List<Passage>) {
+  claim result.0.box == written.machine and result.1.size <= written.phrases.size
   claim result.0.gestures == gestures_in(written.phrases[..result.1.size])
-  claim every at in 0..result.1.size { is_place_of(result.1[at], written, at) }
 
   longest_ms = machine.max_tracks * machine.steps_per_turn * written.machine.step_ms
-  var timeline = Timeline { step_ms: written.machine.step_ms }, places = List<Place>()
+  var timeline = Timeline { box: written.machine }, passages = List<Passage>()
   for index, phrase in written.phrases {
-    invariant places.size == index and timeline.gestures == gestures_in(written.phrases[..index])
+    invariant passages.size == index and timeline.gestures == gestures_in(written.phrases[..index])
 
     if not phrase.ends_within(longest_ms - timeline.ms) { break }
-    start = timeline.steps()
+    start = timeline.end()
     for at, line in phrase.lines {
       invariant timeline.gestures
         == gestures_in(written.phrases[..index]) + gestures_on(phrase.lines[..at])
@@ -100,15 +126,10 @@ fn place_gestures(written: Song) -> (Timeline, List<Place>) {
       timeline.add_line(index, line)
     }
 
-    places.push(Place {
-      name: phrase.name,
-      line_number: phrase.line_number,
-      start,
-      end: timeline.steps(),
-    })
+    passages.push(Passage { line_number: phrase.line_number, start, end: timeline.end() })
   }
 
-  (timeline, places)
+  (timeline, passages)
 }
 
 // The rest is for claims.
@@ -117,7 +138,7 @@ fn place_gestures(written: Song) -> (Timeline, List<Place>) {
 spec fn is_in_order(entries: [Entry]) -> Bool {
   every at, entry in entries {
     if at == 0 {
-      entry.start == 0
+      entry.start.step == 0
     } else {
       entry.start == entries[at - 1].end
         and not (entry.sound is :pause and entries[at - 1].sound is :pause)
@@ -148,7 +169,8 @@ pub spec fn is_timed(gestures: [Gesture], at: Int, step_ms: StepMs, start: Int, 
 spec fn has_gesture(entries: [Entry], gestures: [Gesture], at: Int, step_ms: StepMs) -> Bool {
   if at < 0 or at >= gestures.size { return false }
   entry = entries.get(cue_count(gestures[..at + 1]) - 1) else return false
-  entry.sound == gestures[at].sound and is_timed(gestures, at, step_ms, entry.start, entry.end)
+  entry.sound == gestures[at].sound
+    and is_timed(gestures, at, step_ms, entry.start.step, entry.end.step)
 }
 
 pub spec fn is_place_of(place: Place, written: Song, at: Int) -> Bool {
