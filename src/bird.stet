@@ -3,7 +3,7 @@ import ./faithful
 import ./machine { Machine }
 import ./misfit { Misfit }
 import ./movement { Frame }
-import ./score { Place }
+import ./score { Place, Stretch }
 import ./song { Song }
 import ./split
 import ./stack { Stack }
@@ -12,6 +12,7 @@ import ./tape
 pub type Bird {
   pub readonly machine: Machine,
   pub readonly places: List<Place>,
+  pub readonly stretches: List<Stretch>,
   pub readonly cams: Stack,
 }
 
@@ -42,7 +43,7 @@ pub fn build(written: Song) -> Bird {
     :fixed => stack.cut_turns(strips, arranged.steps(), box.shift_steps)
   }
 
-  built = Bird { machine: box, places: arranged.places, cams }
+  built = Bird { machine: box, places: arranged.places, stretches: arranged.stretches, cams }
   misfit.refuse_if_any(built.breathless_phrases())
   built
 }

@@ -365,3 +365,145 @@ test "a range without fixed changes is a mistake" with scenarios {
       == bad_input(`line 2: a pause can have a range only with "changes fixed"`)
   })
 }
+
+test "plan lists a pause that stretches until the piston can come from park" with scenarios {
+  with_tool(() => {
+    text = """
+      changes fixed
+      bellows 100
+      phrase a
+      note C7 1000, pause 200 to 900
+      phrase b
+      slide C8 C7 800, pause 100
+      """
+    expect run_command("plan -", input: text) == CommandResult {
+      stdout: """
+        The song takes 2730 ms, and uses 2 of 8 tracks.
+
+        phrase  from ms  to ms  tracks  chirps  breaths  least air
+        a             0   1830       1       1        6        91%
+        b          1830   2730       2       1        3        92%
+
+        track  from ms  to ms  degrees used
+        1            0   1800           360
+        2         1800   2730           186
+
+        line  from ms  to ms  added ms
+        4        1000   1830       630
+
+        """,
+    }
+  })
+}
+
+test "plan lists each repeat that stretches, and no pause that doesn't" with scenarios {
+  with_tool(() => {
+    text = """
+      changes fixed
+      bellows 100
+      phrase a
+      note C7 500, pause 100 to 400
+      phrase b
+      2x note C7 400, pause 102 to 204
+      phrase c
+      note C7 600
+      """
+    expect run_command("plan -", input: text) == CommandResult {
+      stdout: """
+        The song takes 2400 ms, and uses 2 of 8 tracks.
+
+        phrase  from ms  to ms  tracks  chirps  breaths  least air
+        a             0    600       1       1        2        94%
+        b           600   1800       1       2        5        93%
+        c          1800   2400       2       1        2        92%
+
+        track  from ms  to ms  degrees used
+        1            0   1800           360
+        2         1800   2400           120
+
+        line  from ms  to ms  added ms
+        6        1000   1195        95
+        6        1595   1800       100
+
+        """,
+    }
+  })
+}
+
+test "plan lists pauses that touch separately" with scenarios {
+  with_tool(() => {
+    text = """
+      changes fixed
+      bellows 100
+      phrase a
+      note C7 1500, pause 10 to 500
+      phrase b
+      pause 10 to 110, note C7 300
+      phrase c
+      pause 10 to 9000, slide C7 C6 1690
+      """
+    expect run_command("plan -", input: text) == CommandResult {
+      stdout: """
+        The song takes 5290 ms, and uses 3 of 8 tracks.
+
+        phrase  from ms  to ms  tracks  chirps  breaths  least air
+        a             0   1690       1       1        6        87%
+        b          1690   2100       2       1        2        90%
+        c          2100   5290       3       1        9        84%
+
+        track  from ms  to ms  degrees used
+        1            0   1800           360
+        2         1800   3600           360
+        3         3600   5290           338
+
+        line  from ms  to ms  added ms
+        4        1500   1690       180
+        6        1690   1800       100
+        8        2100   3600      1490
+
+        """,
+    }
+  })
+}
+
+test "plan lists a pause that stretches for a leap" with scenarios {
+  with_tool(() => {
+    text = """
+      changes fixed
+      bellows 100
+      phrase a
+      note C7 1750, pause 50
+      phrase b
+      note C7 100, pause 1 to 100, note C8 100
+      """
+    expect run_command("plan -", input: text) == CommandResult {
+      stdout: """
+        The song takes 2030 ms, and uses 2 of 8 tracks.
+
+        phrase  from ms  to ms  tracks  chirps  breaths  least air
+        a             0   1800       1       1        7        86%
+        b          1800   2030       2       2        1        86%
+
+        track  from ms  to ms  degrees used
+        1            0   1800           360
+        2         1800   2030            46
+
+        line  from ms  to ms  added ms
+        6        1900   1930        30
+
+        """,
+    }
+  })
+}
+
+test "plan has no third table if no pause gained time" with scenarios {
+  with_tool(() => {
+    text = "changes fixed\nphrase a\nnote C7 100, pause 1700 to 1900"
+    expect run_command("plan -", input: text).stdout.ends_with("""
+
+      track  from ms  to ms  degrees used
+      1            0   1800           360
+
+      """)
+  })
+}

@@ -69,7 +69,24 @@ pub fn plan(built: Bird) -> Text {
 
   used = "{built.cams.tracks.size} of {built.machine.tracks.with_noun("track", "tracks")}"
   summary = "The song takes {built.cams.steps() * step_ms} ms, and uses {used}.\n"
-  [summary, table_of_numbers(phrases), table_of_numbers(tracks)].join("\n")
+  var parts: List<Text> = [summary, table_of_numbers(phrases), table_of_numbers(tracks)]
+  if not built.stretches.is_empty() { parts.push(table_of_stretches(built)) }
+  parts.join("\n")
+}
+
+fn table_of_stretches(built: Bird) -> Text {
+  step_ms = built.machine.step_ms
+  var rows: List<List<Text>> = [["line", "from ms", "to ms", "added ms"]]
+  for stretch in built.stretches {
+    rows.push([
+      "{stretch.line_number}",
+      "{stretch.start * step_ms}",
+      "{stretch.end * step_ms}",
+      "{stretch.gain * step_ms}",
+    ])
+  }
+
+  table_of_numbers(rows)
 }
 
 // The first column names each row.

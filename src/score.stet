@@ -16,6 +16,9 @@ pub fn Place.misfit(self, take reason: Reason) -> Misfit {
   Misfit { phrase: @name, line_number: @line_number, reason }
 }
 
+// A pause that has gained some steps, and where it now starts and ends.
+pub data Stretch { line_number: Int, start: Size, end: Size, gain: Size }
+
 // The piston goes back and forth between two heights, in legs of equal length. A slide has one leg.
 pub data Stroke { from: Height, to: Height, legs: Count }
 
@@ -26,6 +29,7 @@ pub type Score {
   pub readonly follower: Follower,
   pub readonly cues: List<Cue>,
   pub readonly places: List<Place>,
+  pub readonly stretches: List<Stretch>,
   pub readonly park: Park?,  // It's none if the changes are free.
 }
   // The cues follow each other with no gap.
@@ -110,7 +114,8 @@ pub fn arrange(written: Song) -> Score {
   })
 
   if park is not none { refuse_if_out_of_turns(places, times[entries.size], box) }
-  Score { follower: box.follower, cues, places, park }
+  stretches = timeline.ranges.filter_map(range => range.stretch(entries, times))
+  Score { follower: box.follower, cues, places, stretches, park }
 }
 
 // It's none for a pause, and beyond either end of the song.

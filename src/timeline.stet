@@ -24,12 +24,20 @@ fn Mark.stretched(self, entries: [Entry], times: [Size]) -> Size {
 // The gestures between two marks.
 data Passage { line_number: Int, start: Mark, end: Mark }
 
+// It's none if the passage gains nothing.
+fn Passage.stretch(self, entries: [Entry], times: [Size]) -> Stretch? {
+  (start, end) = (@start.stretched(entries, times), @end.stretched(entries, times))
+  gain = end - start - (@end.step - @start.step)
+  if gain == 0 { none } else { Stretch { line_number: @line_number, start, end, gain } }
+}
+
 // The gestures so far, laid end to end. Times are added up in milliseconds and only then rounded,
 // so that errors never build up.
 type Timeline {
   box: Machine,
   ms: Size = 0,
   entries: List<Entry> = [],
+  ranges: List<Passage> = [],  // The pauses that may gain a step or more.
   gestures: ProofOnly<List<Gesture>> = proof_only([]),
 }
   claim @ms == @gestures.sum(gesture => gesture.ms)
@@ -58,6 +66,8 @@ fn Timeline.add(edit self, phrase: Size, line_number: Int, gesture: Gesture) {
   } else {
     @entries.push(Entry { phrase, line_number, sound: gesture.sound, start, end })
   }
+
+  if end.spare > start.spare { @ranges.push(Passage { line_number, start, end }) }
 
   spec before = @gestures
   @gestures = proof_only(@gestures + [gesture])
