@@ -2,6 +2,7 @@ import ./fixed
 import ./machine { StepMs }
 import ./misfit { Impossible }
 import ./plain
+import ./plain_parking
 import ./samples { Part }
 
 fn frames_of(text: Str) -> List<Frame> {
@@ -112,4 +113,82 @@ test "a song that's accepted never lacks air, or changes tracks in a sound" (par
       expect frames[ms - 51..ms].all(crossing => crossing.valve == 0)
     }
   }
+}
+
+// The tape that a box with free changes would play, once the pauses have their lengths.
+fn unparked_tape(stretched: Song) -> tape.Tape {
+  tape.unroll(score.arrange(Song {
+    ..stretched,
+    machine: Machine { ..stretched.machine, changes: :free },
+  }))
+}
+
+fn plain_fixed_verdict(written: Song) -> List<Misfit> {
+  var found = plain.out_of_reach(written)
+  if found.is_empty() { found = plain_parking.no_room(written) }
+  if not found.is_empty() { return found }
+
+  stretched = plain_parking.stretched(written)
+  found = plain_parking.out_of_turns(stretched)
+  if found.is_empty() {
+    plain.short_of_air(stretched, unparked_tape(stretched).valve.heights)
+  } else {
+    found
+  }
+}
+
+fn stretches_between(written: Song, stretched: Song) -> List<Stretch> {
+  box = written.machine
+  before = plain_parking.written_out(written).phrases.flat_map(phrase => phrase.lines)
+  var found = List<Stretch>(), ms = 0
+  for at, line in stretched.phrases.flat_map(phrase => phrase.lines) {
+    start = plain.nearest_step(ms, box)
+    ms += line.gestures[0].ms
+    gain = (line.gestures[0].ms - before[at].gestures[0].ms) / box.step_ms
+    if gain > 0 {
+      found.push(Stretch {
+        line_number: line.number,
+        start,
+        end: plain.nearest_step(ms, box),
+        gain,
+      })
+    }
+  }
+
+  found
+}
+
+test "with fixed changes, the verdict, the times and the cams are a plain version's" (seed: Int) {
+  written = song.parse(samples.fixed_text(seed))
+  expected = plain_fixed_verdict(written)
+  built = build(written) catch Impossible(impossible) {
+    expect impossible.misfits == expected
+    return
+  }
+
+  expect expected.is_empty()
+  stretched = plain_parking.stretched(written)
+  expect built.places.map(place => (place.start, place.end)) == plain.places(stretched)
+  expect built.stretches == stretches_between(written, stretched)
+
+  strips = unparked_tape(stretched)
+  piston = plain_parking.parked_piston(stretched, strips.piston.heights)
+  expect built.cams.steps() == strips.steps() and built.cams.tracks.size * 360 + 1 == piston.size
+  for step, height in built.cams.tracks.flat_map(track => track.piston) {
+    expect Int(height) == piston[step]
+    expect built.cams.tracks[step / 360].valve[step % 360]
+      == (strips.valve.heights.get(step) else 0)
+  }
+}
+
+test "the songs for fixed changes meet with every verdict, and often stretch" {
+  texts = List.filled_by(500, samples.fixed_text)
+  reasons = texts.map(text => misfits_in(text).first()?.reason)
+  expect reasons.count(reason => reason is some(:too_brief(_, _))) >= 10
+  expect reasons.count(reason => reason is some(:no_room(_, _, _))) >= 30
+  expect reasons.count(reason => reason is some(:out_of_tracks(_, _))) >= 10
+  expect reasons.count(reason => reason is some(:out_of_air(_))) >= 10
+
+  sung = texts.filter(text => misfits_in(text).is_empty())
+  expect sung.count(text => build(song.parse(text)).stretches.size >= 2) >= 30
 }

@@ -7,7 +7,7 @@ import ./samples
 import ./song { Phrase, Song, Sound }
 import ./tape { Tape }
 
-fn nearest_step(ms: Int, box: Machine) -> Int { (2 * ms + box.step_ms) / (2 * box.step_ms) }
+pub fn nearest_step(ms: Int, box: Machine) -> Int { (2 * ms + box.step_ms) / (2 * box.step_ms) }
 
 fn length_ms(phrase: Phrase) -> Int {
   phrase.lines.sum(line => line.times * line.gestures.sum(gesture => gesture.ms))
@@ -25,8 +25,8 @@ pub fn places(written: Song) -> List<(Size, Size)> {
   found
 }
 
-// One playing of a gesture, with the steps at which it starts and ends.
-pub data Timed { phrase: Text, line_number: Int, sound: Sound, start: Int, end: Int }
+// One playing of a gesture, with the steps at which it starts and ends, and those that it may gain.
+pub data Timed { phrase: Text, line_number: Int, sound: Sound, start: Int, end: Int, spare: Int }
 
 // Pauses that touch count as one, on the line of the first.
 pub fn timetable(written: Song) -> List<Timed> {
@@ -38,8 +38,10 @@ pub fn timetable(written: Song) -> List<Timed> {
         start = nearest_step(ms, written.machine)
         ms += gesture.ms
         end = nearest_step(ms, written.machine)
+        spare = gesture.spare_ms / written.machine.step_ms
         if gesture.sound == :pause and all.size > 0 and all[all.size - 1].sound == :pause {
           all[all.size - 1].end = end
+          all[all.size - 1].spare += spare
         } else {
           all.push(Timed {
             phrase: phrase.name,
@@ -47,6 +49,7 @@ pub fn timetable(written: Song) -> List<Timed> {
             sound: gesture.sound,
             start,
             end,
+            spare,
           })
         }
       }
@@ -72,7 +75,7 @@ pub fn height(hertz: Int) -> Int {
 }
 
 // Moves the piston as fast as it can go, and counts the steps.
-fn steps_between(from_hertz: Int, to_hertz: Int, box: Machine) -> Int {
+pub fn steps_between(from_hertz: Int, to_hertz: Int, box: Machine) -> Int {
   var at = height(from_hertz), steps = 0
   while at != height(to_hertz) {
     at = height(to_hertz).clamp(at - box.follower.fall, at + box.follower.climb)
@@ -109,10 +112,11 @@ fn fault(all: [Timed], at: Int, box: Machine) -> Reason? {
     while slur > needed - slur { needed += 1 }
   }
 
-  if all[at].end - all[at].start >= needed { none } else { :too_brief(kind, needed * box.step_ms) }
+  longest = all[at].end - all[at].start + all[at].spare
+  if longest >= needed { none } else { :too_brief(kind, needed * box.step_ms) }
 }
 
-fn misfit_of(phrase: Phrase, take reason: Reason) -> Misfit {
+pub fn misfit_of(phrase: Phrase, take reason: Reason) -> Misfit {
   Misfit { phrase: phrase.name, line_number: phrase.line_number, reason }
 }
 

@@ -125,6 +125,47 @@ pub fn overlong_text(seed: Int) -> Text {
   text
 }
 
+// The same song for a box with fixed changes. Some of its pauses get a range.
+pub fn with_ranges(text: Str, seed: Int) -> Text {
+  var dice = random.new(seed), ranged = "changes fixed\n"
+  step_ms = song.parse(text).machine.step_ms
+  for line in text.lines() {
+    parts = line.split(',').map(part => {
+      (_, some(digits)) = part.cut_text("pause ") else return "{part}"
+      most_steps = one_of(edit dice, [0, 3, 30, 120, 400, 400])
+      if most_steps == 0 { return "{part}" }
+      "{part} to {(digits.to_int() else panic("it's a time")) + dice.below(most_steps * step_ms)}"
+    })
+
+    ranged.add("{parts.join(",")}\n")
+  }
+
+  ranged
+}
+
+// A song of calls that each fit a turn, so that much depends on how far its pauses may stretch.
+fn calls_text(seed: Int) -> Text {
+  var dice = random.new(seed)
+  step_ms = 1 + dice.below(20)
+  var text = "step {step_ms}\ntracks {1 + dice.below(6)}\nshift {one_of(edit dice, [1, 10, 45])}\n"
+  text.add(
+    "climb {one_of(edit dice, [5, 15])}\nbellows {one_of(edit dice, [5, 16, 99])}\nphrase 0\n"
+  )
+  for call in 1..=1 + dice.below(8) {
+    (from, to) = (1500 + dice.below(1500), 1500 + dice.below(1500))
+    sound = "slide {from} {to} {30 * step_ms + dice.below(170 * step_ms)}"
+    pauses = List.filled_by(1 + dice.below(2), _ => "pause {1 + dice.below(30 * step_ms)}")
+    text.add("{one_of(edit dice, [1, 1, 2])}x {sound}, {pauses[0]}\n")
+    if pauses.size > 1 { text.add("phrase {call}\n{pauses[1]}\n") }
+  }
+
+  text
+}
+
+pub fn fixed_text(seed: Int) -> Text {
+  with_ranges(if seed % 3 == 0 { varied_text(seed) } else { calls_text(seed) }, seed)
+}
+
 fn one_of(edit dice: random.Rng, choices: [Int]) -> Int { choices[dice.below(choices.size)] }
 
 data Habits { step_ms: Int, least_steps: Int, most_steps: Int, lowest: Int, pitches: Int }

@@ -84,6 +84,12 @@ test "a phrase that's too long for any box doesn't change the verdict on those b
     == plain.out_of_reach(song.parse(text)).map(found => (found.line_number, found.reason))
 }
 
+test "the same, with ranges" (seed: Int) {
+  text = samples.with_ranges(samples.overlong_text(seed), seed)
+  expect misfits_in(text).filter(((_, why)) => why is not :no_room(_, _, _) | :out_of_tracks(_, _))
+    == plain.out_of_reach(song.parse(text)).map(found => (found.line_number, found.reason))
+}
+
 // This doesn't rest on the plain version.
 test "a phrase has the same faults whether the next is too long for any box or not" {
   ending = each("", ", pause 2", ", pause 40", ", note C6 90")
