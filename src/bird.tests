@@ -5,6 +5,9 @@ import ./plain
 import ./plain_parking
 import ./samples { Part }
 
+const nightingale: [u8] = embed "../songs/nightingale.song"
+const fixed_nightingale: [u8] = embed "../songs/nightingale-fixed.song"
+
 fn frames_of(text: Str) -> List<Frame> {
   var frames = List<Frame>()
   build(song.parse(text)).play((_, frame) => frames.push(frame))
@@ -191,4 +194,17 @@ test "the songs for fixed changes meet with every verdict, and often stretch" {
 
   sung = texts.filter(text => misfits_in(text).is_empty())
   expect sung.count(text => build(song.parse(text)).stretches.size >= 2) >= 30
+}
+
+fn song_in(file: [u8]) -> Song { song.parse(file.utf8() else panic("it's text")) }
+
+fn sounds_and_times(written: Song) -> List<(song.Sound, Int)> {
+  lines = plain_parking.written_out(written).phrases.flat_map(phrase => phrase.lines)
+  lines.map(line => (line.gestures[0].sound, line.gestures[0].ms))
+}
+
+test "the nightingale for fixed changes is the same song, and fits by stretching three pauses" {
+  written = song_in(fixed_nightingale)
+  expect sounds_and_times(written) == sounds_and_times(song_in(nightingale))
+  expect build(written).stretches.map(stretch => stretch.gain * 6) == [414, 270, 330]
 }
