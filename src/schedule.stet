@@ -32,13 +32,31 @@ pub fn earliest(slots: [Slot]) -> List<Size>? {
 
 // For slots that have no schedule, returns the first that can't fit along with all those before it.
 pub fn first_to_fail(slots: [Slot]) -> Size {
-  var fitting: Size = 0, failing = slots.size
-  while fitting + 1 < failing {
-    count = (fitting + failing) / 2
-    if earliest(slots[..count]) is none { failing = count } else { fitting = count }
+  var reached = [false; steps_per_turn]
+  reached[0] = true
+  for at, slot in slots {
+    reached = slot.ends_reached_from(reached)
+    if not reached.has(true) { return at }
   }
 
-  fitting
+  panic("they have no schedule")
+}
+
+// The angles at which the slot can end, if it has to start at one of these.
+fn Slot.ends_reached_from(self, starts: Angles) -> Angles {
+  // To gain a whole turn would only bring it back to the same angles.
+  most_steps = Int(min(@longest, @shortest + steps_per_turn - 1))
+  var ends = [false; steps_per_turn], marked_until = 0
+  for angle in @first_angle..@last_angle + 1 {
+    if not starts[angle] { continue }
+    for end in max(marked_until, angle + @shortest)..angle + most_steps + 1 {
+      ends[end % steps_per_turn] = true
+    }
+
+    marked_until = angle + most_steps + 1
+  }
+
+  ends
 }
 
 // For each slot, the angles at which it can start and leave a way to fit all that follow. After
