@@ -17,13 +17,33 @@ type Angles = [Bool; steps_per_turn]
 
 // Returns the step at which each slot starts, and then the one at which the last ends.
 pub fn earliest(slots: [Slot]) -> List<Size>? {
+  claim if result is some(times) { is_schedule(slots, times) }
+
+  // If there's any schedule, one is found, and nothing in it comes later.
+  claim every other: List<Size> {
+    if is_schedule(slots, other) { result is some(times) and is_no_later(times, other) }
+  }
+
   workable = workable_angles(slots)
+  prove every other: List<Size> {
+    if is_schedule(slots, other) { keeps_to(workable, other, 0) }
+  } by {
+    only_workable_angles_work(slots, workable, other, 0)
+  }
+
   if not workable[0][0] { return none }
 
   var times: List<Size> = [0]
   for at, slot in slots {
+    invariant times.size == at + 1 and times[0] == 0 and has_step(workable[at], times[at])
+    invariant every done in 0..at { slots[done].allows(times[done], times[done + 1]) }
+    invariant every other: List<Size> {
+      if is_schedule(slots, other) { is_no_later(times, other) }
+    }
+
     end = first_step_at(workable[at + 1], times[at] + slot.shortest)
       else panic("the slot started at a workable angle")
+    proof soonest_end_is_allowed(slot, workable[at], workable[at + 1], times[at], end)
     times.push(end)
   }
 
@@ -62,19 +82,32 @@ fn Slot.ends_reached_from(self, starts: Angles) -> Angles {
 // For each slot, the angles at which it can start and leave a way to fit all that follow. After
 // those come the angles at which the last can end, which are all of them.
 fn workable_angles(slots: [Slot]) -> List<Angles> {
+  claim are_workable(slots, result)
+
   var workable = List.filled(slots.size + 1, [true; steps_per_turn])
-  for at in reverse 0..slots.size { workable[at] = slots[at].starts_leading_to(workable[at + 1]) }
+  for at in reverse 0..slots.size {
+    invariant workable.size == slots.size + 1
+      and every angle in 0..360 { workable[slots.size][angle] }
+    invariant every done in at..slots.size { slots[done].leads(workable[done], workable[done + 1]) }
+
+    workable[at] = slots[at].starts_leading_to(workable[at + 1])
+  }
 
   workable
 }
 
 // The angles at which the slot can start, if it has to end at one of these.
 fn Slot.starts_leading_to(self, ends: Angles) -> Angles {
+  claim @leads(result, ends)
+
   var starts = [false; steps_per_turn]
   if @last_angle < @first_angle { return starts }
 
   var soonest_end = first_step_at(ends, @last_angle + 1 + @shortest) else return starts
   for angle in reverse @first_angle..@last_angle + 1 {
+    invariant is_first_at(ends, angle + @shortest, soonest_end)
+    invariant every done in 0..360 { starts[done] == (done >= angle and @can_reach(ends, done)) }
+
     if ends[(angle + @shortest) % steps_per_turn] { soonest_end = angle + @shortest }
     starts[angle] = soonest_end - angle <= @longest
   }
@@ -84,9 +117,90 @@ fn Slot.starts_leading_to(self, ends: Angles) -> Angles {
 
 // The first step, from this one on, that's at one of the angles.
 fn first_step_at(angles: Angles, from: Size) -> Size? {
+  claim if result is some(step) { is_first_at(angles, from, step) }
+  claim if result is none {
+    every angle in 0..360 { not angles[angle] }
+  }
+
   for step in from..from + steps_per_turn {
+    invariant every earlier in from..step { not has_step(angles, earlier) }
+
     if angles[step % steps_per_turn] { return step }
   }
 
+  prove every angle in 0..360 { not angles[angle] } by {
+    prove not has_step(angles, from + (angle - from).floor_mod(360))
+  }
+
   none
+}
+
+// The rest is for claims.
+
+pub spec fn Slot.allows(self, start: Int, end: Int) -> Bool {
+  @first_angle <= start % 360 <= @last_angle and @shortest <= end - start <= @longest
+}
+
+pub spec fn is_schedule(slots: [Slot], times: [Size]) -> Bool {
+  times.size == slots.size + 1
+    and times[0] == 0
+    and every at, slot in slots { slot.allows(times[at], times[at + 1]) }
+}
+
+pub spec fn is_no_later(times: [Size], other: [Size]) -> Bool {
+  times.size <= other.size and every at, time in times { time <= other[at] }
+}
+
+spec fn has_step(angles: Angles, step: Int) -> Bool { step >= 0 and angles[step % 360] }
+
+spec fn is_first_at(angles: Angles, from: Int, step: Int) -> Bool {
+  from <= step
+    and has_step(angles, step)
+    and every earlier in from..step { not has_step(angles, earlier) }
+}
+
+spec fn Slot.can_reach(self, ends: Angles, start: Int) -> Bool {
+  @first_angle <= start <= @last_angle
+    and any end in start + @shortest..=start + @longest { has_step(ends, end) }
+}
+
+// From just these starting angles, the slot can end at one of those.
+spec fn Slot.leads(self, starts: Angles, ends: Angles) -> Bool {
+  every angle in 0..360 { starts[angle] == @can_reach(ends, angle) }
+}
+
+spec fn are_workable(slots: [Slot], workable: [Angles]) -> Bool {
+  workable.size == slots.size + 1
+    and (every angle in 0..360 { workable[slots.size][angle] })
+    and every at, slot in slots { slot.leads(workable[at], workable[at + 1]) }
+}
+
+spec fn keeps_to(workable: [Angles], times: [Size], from: Size) -> Bool {
+  workable.size == times.size and every at in from..times.size { has_step(workable[at], times[at]) }
+}
+
+proof fn only_workable_angles_work(slots: [Slot], workable: [Angles], times: [Size], from: Size) {
+  require are_workable(slots, workable), is_schedule(slots, times), from <= slots.size
+  claim keeps_to(workable, times, from)
+  decreases slots.size - from
+
+  if from < slots.size {
+    only_workable_angles_work(slots, workable, times, from + 1)
+    prove has_step(workable[from + 1], times[from + 1] - times[from] / 360 * 360)
+    prove slots[from].can_reach(workable[from + 1], times[from] % 360)
+  }
+}
+
+proof fn soonest_end_is_allowed(slot: Slot, starts: Angles, ends: Angles, start: Int, end: Int) {
+  require slot.leads(starts, ends), has_step(starts, start)
+  require is_first_at(ends, start + slot.shortest, end)
+  claim slot.allows(start, end)
+
+  angle = start % 360
+  prove slot.can_reach(ends, angle)
+  prove every other in angle + slot.shortest..=angle + slot.longest {
+    if has_step(ends, other) { end - start <= other - angle }
+  } by {
+    prove has_step(ends, other + start - angle)
+  }
 }
