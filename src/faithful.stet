@@ -130,3 +130,27 @@ pub spec fn valve_plays(valve: [Height], path: Path?, next: Path?, start: Int, e
     is_open(valve, start, end) and (valve[end] > 0) == (next is not none)
   }
 }
+
+// The step at which the fixed change in this step's turn begins.
+pub spec fn next_change(step: Int, shift: Int) -> Int { (step / 360 + 1) * 360 - shift }
+
+// A fixed change includes both its ends, and the stack starts as if one had just ended.
+pub spec fn is_in_change(step: Int, shift: Int) -> Bool {
+  step % 360 == 0 or step % 360 >= 360 - shift
+}
+
+// The piston comes from park for a chirp's first sound, and goes back after its last.
+pub spec fn steps_from_park(before: Path?, path: Path, park: Int, lever: Follower) -> Int {
+  if before is none { leap_steps(lever, park, path.from) } else { 0 }
+}
+
+pub spec fn steps_to_park(path: Path, after: Path?, park: Int, lever: Follower) -> Int {
+  if after is none { leap_steps(lever, path.height_after(path.legs), park) } else { 0 }
+}
+
+// A strip has this height throughout every fixed change that it gets to.
+pub spec fn rests_in_changes(heights: [Height], height: Int, shift: Int) -> Bool {
+  every step in 0..heights.size {
+    if is_in_change(step, shift) { heights[step] == height }
+  }
+}

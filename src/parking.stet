@@ -63,3 +63,17 @@ fn refuse_if_out_of_turns(places: [Place], steps: Size, box: Machine) {
   left_over = places.filter(place => place.end > box.tracks * steps_per_turn)
   misfit.refuse_if_any(left_over.map(place => place.misfit(reason)))
 }
+
+// The rest is for claims.
+
+pub spec fn first_height(cues: [Cue]) -> Int {
+  (path_at(cues, 0) else path_at(cues, 1))?.from else 0
+}
+
+pub spec fn is_clear(cues: [Cue], at: Int, park: Park, lever: Follower) -> Bool {
+  path = path_at(cues, at) else return true
+  (before, after) = (path_at(cues, at - 1), path_at(cues, at + 1))
+  cues[at].start % 360 >= steps_from_park(before, path, park.height, lever)
+    and cues[at].end + steps_to_park(path, after, park.height, lever)
+      <= next_change(cues[at].start, park.shift)
+}

@@ -1,7 +1,10 @@
 // Gives each gesture its place among the cam's steps, and checks that the followers can make it.
 part timeline, parking
 
-import ./faithful { Path, gestures_in, gestures_on, path_of, repeated, steps_taken }
+import ./faithful {
+  Path, gestures_in, gestures_on, next_change, path_of, repeated, steps_from_park, steps_taken,
+  steps_to_park,
+}
 import ./follower { Follower, Height, leap_steps }
 import ./machine { Machine, ShiftSteps, StepMs, steps_per_turn }
 import ./misfit { Impossible, Misfit, Reason }
@@ -44,6 +47,12 @@ pub type Score {
 
   // Each is long enough for the piston's moves and the valve's.
   claim every at in 0..@cues.size { has_time(@cues, at, @follower) }
+
+  // The piston parks where it starts, and every sound leaves it time to.
+  claim if @park is some(park) {
+    park.height == first_height(@cues)
+      and every at in 0..@cues.size { is_clear(@cues, at, park, @follower) }
+  }
 
 pub fn Score.steps(self) -> Size { @cues.last()?.end else 0 }
 

@@ -1,4 +1,5 @@
 // The stack of cams, as it would be cut. Step s of the song is at s % 360 degrees on its track.
+import ./faithful { rests_in_changes }
 import ./follower { Follower, Height, Profile, rides }
 import ./machine { Changes, ShiftSteps, steps_per_turn }
 import ./tape { Span, Tape }
@@ -107,27 +108,50 @@ pub fn cut(strips: Tape, spans: [Span], shift: ShiftSteps) -> Stack {
 
 // Cuts a track from each turn of a tape, for a song that ends somewhere in the last.
 pub fn cut_turns(strips: Tape, steps: Size, shift: ShiftSteps) -> Stack {
+  proved require strips.steps() == steps.round_up(360)
+  proved require rests_in_changes(strips.piston.heights, strips.piston.heights[0], shift)
+  proved require rests_in_changes(strips.valve.heights, 0, shift)
+  require steps > 0  // An empty song is refused when it's read.
+  claim result.follower == strips.piston.follower and result.shift == shift
+  claim result.changes is :fixed and result.tracks.size == steps.ceil_div(360)
+  claim result.steps() == steps and result.tracks[0].piston[0] == strips.piston.heights[0]
+  claim result.piston_heights() == strips.piston.heights[..steps + 1]
+    and result.valve_heights() == strips.valve.heights[..steps + 1]
+
   tracks = List.filled_by(strips.steps() / steps_per_turn, turn => {
     (start, end) = (turn * steps_per_turn, (turn + 1) * steps_per_turn)
     Track {
       span: Span { start, end: min(end, steps) },
-      piston: copy strips.piston.heights[start..end],
-      valve: copy strips.valve.heights[start..end],
+      piston: cut_turn(strips.piston, start),
+      valve: cut_turn(strips.valve, start),
     }
   })
 
-  Stack { follower: strips.piston.follower, shift, changes: :fixed, tracks }
+  cams = Stack { follower: strips.piston.follower, shift, changes: :fixed, tracks }
+  proof gives_back(cams, strips)
+  cams
+}
+
+// A turn of a strip closes a wheel by itself, if it ends at the height where it began.
+fn cut_turn(strip: Profile, start: Size) -> Cam {
+  require start + steps_per_turn < strip.heights.size
+  claim every angle in 0..360 { result[angle] == strip.heights[start + angle] }
+  claim if strip.heights[start + 360] == strip.heights[start] {
+    rides_round(strip.follower, result)
+  }
+
+  copy strip.heights[start..start + steps_per_turn]
 }
 
 proof fn gives_back(cams: Stack, strips: Tape) {
-  require cams.steps() == strips.steps()
+  require cams.steps() <= strips.steps()
   require every track in cams.tracks {
     carries(track.piston, strips.piston, track.span)
       and carries(track.valve, strips.valve, track.span)
   }
 
-  claim cams.piston_heights() == strips.piston.heights
-    and cams.valve_heights() == strips.valve.heights
+  claim cams.piston_heights() == strips.piston.heights[..cams.steps() + 1]
+    and cams.valve_heights() == strips.valve.heights[..cams.steps() + 1]
 
   prove every step in 0..=cams.steps() {
     cams.piston_heights()[step] == strips.piston.heights[step]

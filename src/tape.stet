@@ -1,8 +1,8 @@
 // The whole song as two long strips, one for the piston and one for the air valve. The cams are
 // cut from these.
-import ./faithful { Path, leg_end, makes_leg }
+import ./faithful { Path, leg_end, makes_leg, next_change, rests_in_changes }
 import ./song { Song }
-import ./follower { Follower, Height, Profile }
+import ./follower { Follower, Height, Profile, leap_steps }
 import ./machine { steps_per_turn }
 import ./score { Park, Score, Stroke, path_at, path_of_stroke }
 
@@ -36,6 +36,11 @@ pub fn unroll(arranged: Score) -> Tape {
   claim every at in 0..arranged.cues.size {
     piston_plays_cue(result.piston.heights, arranged, at)
       and valve_plays_cue(result.valve.heights, arranged, at)
+  }
+
+  claim if arranged.park is some(park) {
+    rests_in_changes(result.piston.heights, park.height, park.shift)
+      and rests_in_changes(result.valve.heights, 0, park.shift)
   }
 
   Tape { piston: piston_profile(arranged), valve: valve_profile(arranged) }
@@ -94,21 +99,37 @@ pub proof fn plays_the_song(strips: Tape, arranged: Score, written: Song) {
 fn piston_profile(arranged: Score) -> Profile {
   claim result.follower == arranged.follower and result.steps() == arranged.steps_to_cut()
   claim every at in 0..arranged.cues.size { piston_plays_cue(result.heights, arranged, at) }
+  claim is_parked(result.heights, arranged.park)
 
   cues = arranged.cues
   first_sound = cues.first_where(cue => cue.stroke is not none)?.stroke
   var piston = Profile(arranged.follower, first_sound?.from else 0)
   for at, cue in cues {
-    invariant piston.steps() == if at == 0 { 0 } else { cues[at - 1].end }
+    spec reached = if at == cues.size and path_at(cues, at - 1) is none { at - 1 } else { at }
+
+    invariant piston.steps() == if reached <= 0 { 0 } else { cues[reached - 1].end }
     invariant if path_at(cues, at) is some(path) { piston.last() == path.from }
-    invariant if path_at(cues, at) is none and path_at(cues, at - 1) is some(path) {
-      piston.last() == path.height_after(path.legs)
+    invariant if path_at(cues, reached) is none {
+      piston.last()
+        == if path_at(cues, reached - 1) is some(path) {
+          path.height_after(path.legs)
+        } else {
+          score.first_height(cues)
+        }
     }
+
+    invariant is_parked(piston.heights, arranged.park) and piston.follower == arranged.follower
 
     invariant every done in 0..at { piston_plays_cue(piston.heights, arranged, done) }
 
     spec before = piston.heights
     prove score.has_time(cues, at, arranged.follower)
+    prove if arranged.park is some(park) {
+      score.is_clear(cues, at - 1, park, arranged.follower)
+        and score.is_clear(cues, at, park, arranged.follower)
+        and score.is_clear(cues, at + 1, park, arranged.follower)
+    }
+
     next = cues.get(at + 1)?.stroke
     if cue.stroke is some(stroke) {
       add_sound(edit piston, stroke, next, cue.end - cue.start)
@@ -116,28 +137,28 @@ fn piston_profile(arranged: Score) -> Profile {
       add_silence(edit piston, awaited.from, cue.end, arranged.park)
     }
 
-    prove every done in 0..at { piston_plays_cue(piston.heights, arranged, done) } by {
-      if path_at(cues, done) is some(path) {
-        sound_is_kept(
-          before,
-          piston.heights,
-          arranged.follower,
-          path,
-          path_at(cues, done + 1),
-          cues[done].start,
-          cues[done].end,
-        )
-      }
-    }
+    proof cues_are_kept(before, piston.heights, arranged, at)
+  }
+
+  spec sung = piston.heights
+  prove if arranged.park is some(park) {
+    score.is_clear(cues, cues.size - 1, park, arranged.follower)
+      and score.is_clear(cues, cues.size - 2, park, arranged.follower)
   }
 
   last_height = arranged.park?.height else piston.last()
   add_silence(edit piston, last_height, arranged.steps_to_cut(), arranged.park)
+  proof cues_are_kept(sung, piston.heights, arranged, cues.size)
   piston
 }
 
 // Takes the piston evenly to a height, by way of park if there are fixed changes before the end.
 fn add_silence(edit piston: Profile, to: Height, end: Size, park: Park?) {
+  proved require has_time_for_silence(piston, to, end, park)
+  claim piston.follower == old piston.follower and piston.steps() == end and piston.last() == to
+  claim (old piston.heights).is_prefix_of(piston.heights)
+  claim if is_parked(old piston.heights, park) { is_parked(piston.heights, park) }
+
   (first_turn, last_turn) = (piston.steps() / steps_per_turn, end / steps_per_turn)
   if park is some(parked) and first_turn < last_turn {
     piston.ramp_to(parked.height, (first_turn + 1) * steps_per_turn - parked.shift - piston.steps())
@@ -145,6 +166,22 @@ fn add_silence(edit piston: Profile, to: Height, end: Size, park: Park?) {
   }
 
   piston.ramp_to(to, end - piston.steps())
+}
+
+spec fn is_parked(piston: [Height], park: Park?) -> Bool {
+  if park is some(parked) { rests_in_changes(piston, parked.height, parked.shift) }
+}
+
+spec fn has_time_for_silence(piston: Profile, to: Height, end: Size, park: Park?) -> Bool {
+  (lever, start, from) = (piston.follower, piston.steps(), piston.last())
+  parked = park else return end - start >= leap_steps(lever, from, to)
+  if start / 360 < end / 360 {
+    next_change(start, parked.shift) - start >= leap_steps(lever, from, parked.height)
+      and end % 360 >= leap_steps(lever, parked.height, to)
+      and end < next_change(end, parked.shift)
+  } else {
+    end - start >= leap_steps(lever, from, to) and end < next_change(end, parked.shift)
+  }
 }
 
 // Adds each leg of a sound, and then the slur to the next one if they touch.
@@ -196,6 +233,18 @@ proof fn legs_share_evenly(steps: Int, leg: Int, legs: Int, least: Int) {
   claim leg_end(steps, leg + 1, legs) - leg_end(steps, leg, legs) >= least
 }
 
+proof fn cues_are_kept(before: [Height], after: [Height], arranged: Score, count: Size) {
+  require before.is_prefix_of(after),
+    every at in 0..count { piston_plays_cue(before, arranged, at) }
+  claim every at in 0..count { piston_plays_cue(after, arranged, at) } by {
+    cues = arranged.cues
+    if path_at(cues, at) is some(path) {
+      next = path_at(cues, at + 1)
+      sound_is_kept(before, after, arranged.follower, path, next, cues[at].start, cues[at].end)
+    }
+  }
+}
+
 proof fn sound_is_kept(
   before: [Height],
   after: [Height],
@@ -213,6 +262,7 @@ proof fn sound_is_kept(
 fn valve_profile(arranged: Score) -> Profile {
   claim result.follower == arranged.follower and result.steps() == arranged.steps_to_cut()
   claim every at in 0..arranged.cues.size { valve_plays_cue(result.heights, arranged, at) }
+  claim if arranged.park is some(park) { rests_in_changes(result.heights, 0, park.shift) }
 
   cues = arranged.cues
   var valve = Profile(arranged.follower, 0)
@@ -227,8 +277,14 @@ fn valve_profile(arranged: Score) -> Profile {
         and cues[waiting].stroke is not none
     }
 
+    invariant if arranged.park is some(park) {
+      rests_in_changes(valve.heights, 0, park.shift)
+        and (added == at or cues[at - 1].end <= next_change(valve.steps(), park.shift))
+    }
+
     invariant added == at or path_at(cues, at) is not none
 
+    prove if arranged.park is some(park) { score.is_clear(cues, at, park, arranged.follower) }
     if cue.stroke is none {
       valve.ramp_to(0, cue.end - cue.start)
       spec added = at + 1
