@@ -5,29 +5,30 @@ part of score
 pub data Park { height: Height, shift: ShiftSteps }
 
 // A song starts with a sound, or else with the silence before one.
-fn park_for(strokes: [Stroke?], box: Machine) -> Park? {
+fn park_for(entries: [Entry], box: Machine) -> Park? {
   if box.changes is :free { return none }
-  first_sound = stroke_at(strokes, 0) else stroke_at(strokes, 1)
+  first_sound = entries.get(0)?.stroke else entries.get(1)?.stroke
   Park { height: first_sound?.from else 0, shift: box.shift_steps }
 }
 
 // A sound lies between two changes. A chirp also leaves the piston time to come from park, and to
 // get back. That holds even with other chirps between, since it can't go faster by way of them.
-fn slot_of(entry: Entry, strokes: [Stroke?], at: Size, park: Park, lever: Follower) -> Slot {
+fn slot_of(entries: [Entry], at: Size, park: Park, lever: Follower) -> Slot {
+  entry = entries[at]
   var slot = Slot {
     first_angle: 0,
     last_angle: steps_per_turn - 1,
-    shortest: max(entry.shortest(), steps_needed(strokes, at, lever)),
+    shortest: max(entry.shortest(), steps_needed(entries, at, lever)),
     longest: entry.longest(),
   }
 
-  sung = strokes[at] else return slot
-  if stroke_at(strokes, at - 1) is none {
+  sung = entry.stroke else return slot
+  if entries.get(at - 1)?.stroke is none {
     slot.first_angle = lever.steps_needed(park.height, sung.from)
   }
 
   slot.last_angle = steps_per_turn - park.shift - slot.shortest
-  if stroke_at(strokes, at + 1) is none {
+  if entries.get(at + 1)?.stroke is none {
     slot.last_angle -= lever.steps_needed(sung.height_after(sung.legs), park.height)
   }
 
@@ -35,17 +36,17 @@ fn slot_of(entry: Entry, strokes: [Stroke?], at: Size, park: Park, lever: Follow
 }
 
 // Returns the step at which each entry starts, and then the one at which the song ends.
-fn fit_changes(written: Song, entries: [Entry], strokes: [Stroke?], park: Park) -> List<Size> {
+fn fit_changes(written: Song, entries: [Entry], park: Park) -> List<Size> {
   lever = written.machine.follower
-  slots = List.filled_by(entries.size, at => slot_of(entries[at], strokes, at, park, lever))
+  slots = List.filled_by(entries.size, at => slot_of(entries, at, park, lever))
   if schedule.earliest(slots) is some(times) { return times }
-  fail Impossible { misfits: [chirp_in_the_way(written, entries, strokes, slots)] }
+  fail Impossible { misfits: [chirp_in_the_way(written, entries, slots)] }
 }
 
-fn chirp_in_the_way(written: Song, entries: [Entry], strokes: [Stroke?], slots: [Slot]) -> Misfit {
+fn chirp_in_the_way(written: Song, entries: [Entry], slots: [Slot]) -> Misfit {
   var first = schedule.first_to_fail(slots), last = first
-  while stroke_at(strokes, first - 1) is not none { first -= 1 }
-  while stroke_at(strokes, last + 1) is not none { last += 1 }
+  while entries.get(first - 1)?.stroke is not none { first -= 1 }
+  while entries.get(last + 1)?.stroke is not none { last += 1 }
 
   start = (schedule.earliest(slots[..first]) else panic("all before it fit"))[first]
   end = start + entries[last].end.step - entries[first].start.step

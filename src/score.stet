@@ -77,40 +77,17 @@ pub fn arrange(written: Song) -> Score {
   claim if succeeds { is_score_of(result, written) }
 
   box = written.machine
-  var (timeline, passages) = place_gestures(written)
-  placed_entries = timeline.entries.size
-  timeline.look_ahead(written.phrases, passages.size)
+  (timeline, passages) = lay_out(written)
   entries = timeline.entries
-  strokes = entries.map(entry => stroke_of(entry.sound))
-
-  var misfits = List<Misfit>()
-  for at, entry in entries[..placed_entries] {
-    if misfits.last()?.line_number == entry.line_number { continue }
-    if fault_in(entry, steps_needed(strokes, at, box.follower), box) is some(reason) {
-      phrase = written.phrases[entry.phrase].name
-      misfits.push(Misfit { phrase, line_number: entry.line_number, reason })
-    }
-  }
-
-  for phrase in written.phrases[passages.size..] {
-    misfits.push(Misfit {
-      phrase: phrase.name,
-      line_number: phrase.line_number,
-      reason: :past_largest_box,
-    })
-  }
-
-  misfit.refuse_if_any(misfits)
-
-  park = park_for(strokes, box)
+  park = park_for(entries, box)
   times = if park is some(parked) {
-    fit_changes(written, entries, strokes, parked)
+    fit_changes(written, entries, parked)
   } else {
-    List.filled_by(entries.size + 1, at => if at == 0 { 0 } else { entries[at - 1].end.step })
+    written_times(entries)
   }
 
   cues = List.filled_by(entries.size, at => Cue {
-    stroke: strokes[at],
+    stroke: entries[at].stroke,
     start: times[at],
     end: times[at + 1],
   })
@@ -127,9 +104,37 @@ pub fn arrange(written: Song) -> Score {
   Score { follower: box.follower, cues, places, stretches, park }
 }
 
-// It's none for a pause, and beyond either end of the song.
-fn stroke_at(strokes: [Stroke?], at: Int) -> Stroke? {
-  if 0 <= at < strokes.size { strokes[at] } else { none }
+fn written_times(entries: [Entry]) -> List<Size> {
+  List.filled_by(entries.size + 1, at => if at == 0 { 0 } else { entries[at - 1].end.step })
+}
+
+// Returns a passage for each phrase too. It refuses whatever no stretching would let the box play.
+fn lay_out(written: Song) -> (Timeline, List<Passage>) {
+  box = written.machine
+  var (timeline, passages) = place_gestures(written)
+  placed_entries = timeline.entries.size
+  timeline.look_ahead(written.phrases, passages.size)
+  entries = timeline.entries
+
+  var misfits = List<Misfit>()
+  for at, entry in entries[..placed_entries] {
+    if misfits.last()?.line_number == entry.line_number { continue }
+    if fault_in(entry, steps_needed(entries, at, box.follower), box) is some(reason) {
+      phrase = written.phrases[entry.phrase].name
+      misfits.push(Misfit { phrase, line_number: entry.line_number, reason })
+    }
+  }
+
+  for phrase in written.phrases[passages.size..] {
+    misfits.push(Misfit {
+      phrase: phrase.name,
+      line_number: phrase.line_number,
+      reason: :past_largest_box,
+    })
+  }
+
+  misfit.refuse_if_any(misfits)
+  (timeline, passages)
 }
 
 // Returns none for a pause, and for a sound that's out of range.
@@ -145,9 +150,9 @@ fn stroke_of(sound: Sound) -> Stroke? {
   Stroke { from: try pitch.height_of(from), to: try pitch.height_of(to), legs }
 }
 
-fn steps_needed(strokes: [Stroke?], at: Size, lever: Follower) -> Int {
-  (before, stroke, after) = (stroke_at(strokes, at - 1), strokes[at], stroke_at(strokes, at + 1))
-  sung = stroke else {
+fn steps_needed(entries: [Entry], at: Size, lever: Follower) -> Int {
+  (before, after) = (entries.get(at - 1)?.stroke, entries.get(at + 1)?.stroke)
+  sung = entries[at].stroke else {
     // The piston has the whole of a pause to get to the next sound.
     return max(1, if before is some(previous) { previous.slur_steps(after, lever) } else { 0 })
   }

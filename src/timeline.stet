@@ -6,7 +6,7 @@ part of score
 data Mark { entries: Size, step: Size, spare: i128 }
 
 // A gesture as it was written, once for each time that it's repeated.
-data Entry { phrase: Size, line_number: Int, sound: Sound, start: Mark, end: Mark }
+data Entry { phrase: Size, line_number: Int, sound: Sound, stroke: Stroke?, start: Mark, end: Mark }
 
 fn Entry.shortest(self) -> Int { @end.step - @start.step }
 
@@ -58,13 +58,14 @@ fn Timeline.add(edit self, phrase: Size, line_number: Int, gesture: Gesture) {
   end = Mark {
     entries: @entries.size + Int(not is_joined),
     step: (@ms + @box.step_ms / 2) / @box.step_ms,
-    spare: start.spare + gesture.spare_ms / @box.step_ms,
+    spare: start.spare + spare_steps(gesture, @box),
   }
 
   if is_joined {
     @entries[@entries.size - 1].end = end
   } else {
-    @entries.push(Entry { phrase, line_number, sound: gesture.sound, start, end })
+    sound = gesture.sound
+    @entries.push(Entry { phrase, line_number, sound, stroke: stroke_of(sound), start, end })
   }
 
   if end.spare > start.spare { @ranges.push(Passage { line_number, start, end }) }
@@ -78,6 +79,11 @@ fn Timeline.add(edit self, phrase: Size, line_number: Int, gesture: Gesture) {
   prove every at in 0..before.size { has_gesture(@entries, @gestures, at, @box.step_ms) } by {
     prove has_gesture(old @entries, before, at, @box.step_ms)
   }
+}
+
+// Only a pause stretches, and only to make room for fixed changes.
+fn spare_steps(gesture: Gesture, box: Machine) -> Int {
+  if gesture.sound is :pause and box.changes is :fixed { gesture.spare_ms / box.step_ms } else { 0 }
 }
 
 fn Timeline.add_line(edit self, phrase: Size, line: Line) {
