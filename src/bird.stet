@@ -1,5 +1,5 @@
 // Takes a song all the way to its cams.
-import ./faithful
+import ./faithful { Timing, gestures_in }
 import ./machine { Machine }
 import ./misfit { Misfit }
 import ./movement { Frame }
@@ -14,6 +14,7 @@ pub type Bird {
   pub readonly places: List<Place>,
   pub readonly stretches: List<Stretch>,
   pub readonly cams: Stack,
+  pub readonly timing: ProofOnly<Timing>,  // When each gesture is played.
 }
 
 // Fails with every phrase that's impossible at the first stage that finds any.
@@ -27,11 +28,21 @@ pub fn build(written: Song) -> Bird {
       and result.cams.tracks.size <= written.machine.tracks
   }
 
-  // Turning them plays every gesture when and as it's written, and every phrase has its place.
+  claim if succeeds and written.machine.changes is :fixed {
+    result.cams.tracks[0].piston[0] == faithful.park_height(gestures_in(written.phrases))
+  }
+
+  // Turning them plays every gesture as it's written, and later only by what the pauses before it
+  // may gain. Every phrase has its place.
   claim if succeeds {
-    faithful.plays_song(result.cams.piston_heights(), result.cams.valve_heights(), written)
+    faithful.plays_song(
+      result.cams.piston_heights(),
+      result.cams.valve_heights(),
+      written,
+      result.timing,
+    )
       and result.places.size == written.phrases.size
-      and every at, place in result.places { score.is_place_of(place, written, at) }
+      and every at, place in result.places { score.is_place_of(place, written, result.timing, at) }
   }
 
   box = written.machine
@@ -43,7 +54,14 @@ pub fn build(written: Song) -> Bird {
     :fixed => stack.cut_turns(strips, arranged.steps(), box.shift_steps)
   }
 
-  built = Bird { machine: box, places: arranged.places, stretches: arranged.stretches, cams }
+  built = Bird {
+    machine: box,
+    places: arranged.places,
+    stretches: arranged.stretches,
+    cams,
+    timing: arranged.timing,
+  }
+
   misfit.refuse_if_any(built.breathless_phrases())
   built
 }

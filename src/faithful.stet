@@ -5,25 +5,77 @@ import ./machine { Machine, StepMs }
 import ./pitch { Hertz }
 import ./song { Gesture, Line, Phrase, Song, Sound }
 
+// The step at which each of some things starts, and then the one at which the last ends.
+pub spec data Timing { steps: List<Int> }
+
+pub spec fn Timing.step(self, at: Int) -> Int { @steps.get(at) else 0 }
+
+// Each gesture lasts from the step nearest its written start to the one nearest its written end,
+// and then what it has gained. All that follows is later by as much.
+pub spec fn is_timing_of(timing: Timing, gestures: [Gesture], box: Machine) -> Bool {
+  timing.steps.size == gestures.size + 1 and timing.step(0) == 0 and every at, gesture in gestures {
+    0
+      <= delay(timing, gestures, at + 1, box) - delay(timing, gestures, at, box)
+      <= most_gain(gesture, box)
+  }
+}
+
+pub spec fn delay(timing: Timing, gestures: [Gesture], at: Int, box: Machine) -> Int {
+  if 0 <= at <= gestures.size {
+    timing.step(at) - steps_taken(gestures[..at], box.step_ms)
+  } else {
+    0
+  }
+}
+
+// With fixed changes, a pause may gain whole steps worth up to its range.
+pub spec fn most_gain(gesture: Gesture, box: Machine) -> Int {
+  opaque
+
+  claim result >= 0
+
+  if box.changes is :fixed and gesture.sound is :pause { gesture.spare_ms / box.step_ms } else { 0 }
+}
+
+// With free changes, every gesture starts and ends at the step nearest its written time.
+pub proof fn free_changes_delay_nothing(
+  timing: Timing,
+  gestures: [Gesture],
+  box: Machine,
+  at: Int,
+) {
+  require is_timing_of(timing, gestures, box), box.changes is :free, 0 <= at <= gestures.size
+  claim timing.step(at) == steps_taken(gestures[..at], box.step_ms)
+  decreases at
+
+  if at > 0 {
+    free_changes_delay_nothing(timing, gestures, box, at - 1)
+    prove most_gain(gestures[at - 1], box) == 0
+  }
+}
+
 // The piston and the valve have these heights, one for each step. They last as long as the song,
-// and play each of its gestures between the steps nearest its written times.
-pub spec fn plays_song(piston: [Height], valve: [Height], written: Song) -> Bool {
+// and play each of its gestures at a time that's allowed.
+pub spec fn plays_song(piston: [Height], valve: [Height], written: Song, timing: Timing) -> Bool {
   gestures = gestures_in(written.phrases)
-  piston.size == steps_taken(gestures, written.machine.step_ms) + 1
+  is_timing_of(timing, gestures, written.machine)
+    and piston.size == timing.step(gestures.size) + 1
     and valve.size == piston.size
-    and every at in 0..gestures.size { plays_gesture(piston, valve, gestures, at, written.machine) }
+    and every at in 0..gestures.size {
+      plays_gesture(piston, valve, gestures, timing, at, written.machine)
+    }
 }
 
 pub spec fn plays_gesture(
   piston: [Height],
   valve: [Height],
   gestures: [Gesture],
+  timing: Timing,
   at: Int,
   box: Machine,
 ) -> Bool {
   if at < 0 or at >= gestures.size { return false }
-  start = steps_taken(gestures[..at], box.step_ms)
-  end = steps_taken(gestures[..at + 1], box.step_ms)
+  (start, end) = (timing.step(at), timing.step(at + 1))
   path = path_of(gestures[at].sound)
   next = if at + 1 < gestures.size { path_of(gestures[at + 1].sound) } else { none }
   valve_plays(valve, path, next, start, end)
@@ -153,4 +205,26 @@ pub spec fn rests_in_changes(heights: [Height], height: Int, shift: Int) -> Bool
   every step in 0..heights.size {
     if is_in_change(step, shift) { heights[step] == height }
   }
+}
+
+// A sound lies between two changes, and leaves the piston time to come from park and to get back.
+pub spec fn is_clear(
+  before: Path?,
+  path: Path?,
+  after: Path?,
+  start: Int,
+  end: Int,
+  park: Int,
+  shift: Int,
+  lever: Follower,
+) -> Bool {
+  sung = path else return true
+  start % 360 >= steps_from_park(before, sung, park, lever)
+    and end + steps_to_park(sung, after, park, lever) <= next_change(start, shift)
+}
+
+// The height of the song's first pitch, or 0 in a silent song.
+pub spec fn park_height(gestures: [Gesture]) -> Int {
+  first = gestures.find_where(gesture => gesture.sound is not :pause) else return 0
+  path_of(gestures[first].sound)?.from else 0
 }

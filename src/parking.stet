@@ -14,6 +14,11 @@ fn park_for(entries: [Entry], box: Machine) -> Park? {
 // A sound lies between two changes. A chirp also leaves the piston time to come from park, and to
 // get back. That holds even with other chirps between, since it can't go faster by way of them.
 fn slot_of(entries: [Entry], at: Size, park: Park, lever: Follower) -> Slot {
+  proved require sounds_are_rigid(entries)
+  claim every start: Size, end: Size {
+    result.allows(start, end) == entry_fits(entries, at, start, end, park, lever)
+  }
+
   entry = entries[at]
   var slot = Slot {
     first_angle: 0,
@@ -37,6 +42,9 @@ fn slot_of(entries: [Entry], at: Size, park: Park, lever: Follower) -> Slot {
 
 // Returns the step at which each entry starts, and then the one at which the song ends.
 fn fit_changes(written: Song, entries: [Entry], park: Park) -> List<Size> {
+  proved require sounds_are_rigid(entries)
+  claim if succeeds { entries_fit(entries, result, park, written.machine.follower) }
+
   lever = written.machine.follower
   slots = List.filled_by(entries.size, at => slot_of(entries, at, park, lever))
   if schedule.earliest(slots) is some(times) { return times }
@@ -60,6 +68,10 @@ fn chirp_in_the_way(written: Song, entries: [Entry], slots: [Slot]) -> Misfit {
 }
 
 fn refuse_if_out_of_turns(places: [Place], steps: Size, box: Machine) {
+  claim if succeeds {
+    every place in places { place.end <= 360 * box.tracks }
+  }
+
   reason = Reason.out_of_tracks(steps.ceil_div(steps_per_turn), box.tracks)
   left_over = places.filter(place => place.end > box.tracks * steps_per_turn)
   misfit.refuse_if_any(left_over.map(place => place.misfit(reason)))
@@ -72,9 +84,36 @@ pub spec fn first_height(cues: [Cue]) -> Int {
 }
 
 pub spec fn is_clear(cues: [Cue], at: Int, park: Park, lever: Follower) -> Bool {
-  path = path_at(cues, at) else return true
-  (before, after) = (path_at(cues, at - 1), path_at(cues, at + 1))
-  cues[at].start % 360 >= steps_from_park(before, path, park.height, lever)
-    and cues[at].end + steps_to_park(path, after, park.height, lever)
-      <= next_change(cues[at].start, park.shift)
+  cue = cues.get(at) else return true
+  (before, path, after) = (path_at(cues, at - 1), path_at(cues, at), path_at(cues, at + 1))
+  faithful.is_clear(before, path, after, cue.start, cue.end, park.height, park.shift, lever)
+}
+
+// An entry may be played between these two steps.
+spec fn entry_fits(
+  entries: [Entry],
+  at: Int,
+  start: Int,
+  end: Int,
+  park: Park?,
+  lever: Follower,
+) -> Bool {
+  entry = entries.get(at) else return false
+  (before, path, after) =
+    (entry_path(entries, at - 1), entry_path(entries, at), entry_path(entries, at + 1))
+  entry.end.step - entry.start.step <= end - start <= most_steps(entry)
+    and end - start >= entry_needs(entries, at, lever)
+    and if park is some(parked) {
+      faithful.is_clear(before, path, after, start, end, parked.height, parked.shift, lever)
+    }
+}
+
+spec fn entries_fit(entries: [Entry], times: [Size], park: Park?, lever: Follower) -> Bool {
+  times.size == entries.size + 1 and times[0] == 0 and every at in 0..entries.size {
+    entry_fits(entries, at, times[at], times[at + 1], park, lever)
+  }
+}
+
+spec fn sounds_are_rigid(entries: [Entry]) -> Bool {
+  every entry in entries { entry.stroke is none or entry.end.spare == entry.start.spare }
 }

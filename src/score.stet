@@ -1,9 +1,8 @@
 // Gives each gesture its place among the cam's steps, and checks that the followers can make it.
-part timeline, parking
+part timeline, parking, proofs/stretching
 
 import ./faithful {
-  Path, gestures_in, gestures_on, next_change, path_of, repeated, steps_from_park, steps_taken,
-  steps_to_park,
+  Path, Timing, gestures_in, gestures_on, is_timing_of, most_gain, path_of, repeated, steps_taken,
 }
 import ./follower { Follower, Height, leap_steps }
 import ./machine { Machine, ShiftSteps, StepMs, steps_per_turn }
@@ -33,7 +32,8 @@ pub type Score {
   pub readonly cues: List<Cue>,
   pub readonly places: List<Place>,
   pub readonly stretches: List<Stretch>,
-  pub readonly park: Park?,  // It's none if the changes are free.
+  pub readonly park: Park?,                // It's none if the changes are free.
+  pub readonly timing: ProofOnly<Timing>,  // When each gesture is played.
 }
   // The cues follow each other with no gap.
   claim every at, cue in @cues {
@@ -75,10 +75,17 @@ pub fn Stroke.slur_steps(self, next: Stroke?, lever: Follower) -> Size {
 
 pub fn arrange(written: Song) -> Score {
   claim if succeeds { is_score_of(result, written) }
+  claim if succeeds { (result.park is none) == (written.machine.changes is :free) }
+  claim if succeeds and result.park is some(park) {
+    park.shift == written.machine.shift_steps
+      and park.height == faithful.park_height(gestures_in(written.phrases))
+      and result.steps() <= 360 * written.machine.tracks
+  }
 
   box = written.machine
   (timeline, passages) = lay_out(written)
   entries = timeline.entries
+  proof entries_are_in_order(timeline)
   park = park_for(entries, box)
   times = if park is some(parked) {
     fit_changes(written, entries, parked)
@@ -86,6 +93,9 @@ pub fn arrange(written: Song) -> Score {
     written_times(entries)
   }
 
+  proof if park is none { written_times_fit(timeline, times) }
+  proof parks_at_first_pitch(timeline)
+  proof times_every_gesture(timeline, times)
   cues = List.filled_by(entries.size, at => Cue {
     stroke: entries[at].stroke,
     start: times[at],
@@ -101,15 +111,34 @@ pub fn arrange(written: Song) -> Score {
 
   if park is not none { refuse_if_out_of_turns(places, times[entries.size], box) }
   stretches = timeline.ranges.filter_map(range => range.stretch(entries, times))
-  Score { follower: box.follower, cues, places, stretches, park }
+  Score {
+    follower: box.follower,
+    cues,
+    places,
+    stretches,
+    park,
+    timing: proof_only(timing_of(timeline, times)),
+  }
 }
 
 fn written_times(entries: [Entry]) -> List<Size> {
+  claim result.size == entries.size + 1 and result[0] == 0
+  claim every at, entry in entries { result[at + 1] == entry.end.step }
+
   List.filled_by(entries.size + 1, at => if at == 0 { 0 } else { entries[at - 1].end.step })
 }
 
 // Returns a passage for each phrase too. It refuses whatever no stretching would let the box play.
 fn lay_out(written: Song) -> (Timeline, List<Passage>) {
+  claim if succeeds {
+    (timeline, passages) = result
+    timeline.box == written.machine
+      and timeline.gestures == gestures_in(written.phrases)
+      and is_all_playable(timeline)
+      and passages.size == written.phrases.size
+      and every at, passage in passages { is_passage_of(passage, timeline.marks, written, at) }
+  }
+
   box = written.machine
   var (timeline, passages) = place_gestures(written)
   placed_entries = timeline.entries.size
@@ -118,6 +147,10 @@ fn lay_out(written: Song) -> (Timeline, List<Passage>) {
 
   var misfits = List<Misfit>()
   for at, entry in entries[..placed_entries] {
+    invariant if misfits.is_empty() {
+      every done in 0..at { is_playable(entries, done, box.follower) }
+    }
+
     if misfits.last()?.line_number == entry.line_number { continue }
     if fault_in(entry, steps_needed(entries, at, box.follower), box) is some(reason) {
       phrase = written.phrases[entry.phrase].name
@@ -140,6 +173,7 @@ fn lay_out(written: Song) -> (Timeline, List<Passage>) {
 // Returns none for a pause, and for a sound that's out of range.
 fn stroke_of(sound: Sound) -> Stroke? {
   claim if result is not none { path_of_stroke(result) == path_of(sound) }
+  claim (result is none) == (sound is :pause or unplayable_pitch(sound) is not none)
 
   (from, to, legs) = match sound {
     :pause => return none
@@ -151,6 +185,8 @@ fn stroke_of(sound: Sound) -> Stroke? {
 }
 
 fn steps_needed(entries: [Entry], at: Size, lever: Follower) -> Int {
+  claim result == entry_needs(entries, at, lever)
+
   (before, after) = (entries.get(at - 1)?.stroke, entries.get(at + 1)?.stroke)
   sung = entries[at].stroke else {
     // The piston has the whole of a pause to get to the next sound.
@@ -184,20 +220,70 @@ fn unplayable_pitch(sound: Sound) -> Hertz? {
 
 // Each of the song's gestures has its cue, and each phrase its place.
 pub spec fn is_score_of(arranged: Score, written: Song) -> Bool {
-  (gestures, step_ms) = (gestures_in(written.phrases), written.machine.step_ms)
+  (gestures, timing) = (gestures_in(written.phrases), arranged.timing)
   arranged.follower == written.machine.follower
-    and (arranged.cues.last()?.end else 0) == steps_taken(gestures, step_ms)
+    and is_timing_of(timing, gestures, written.machine)
+    and (arranged.cues.last()?.end else 0) == timing.step(gestures.size)
     and arranged.cues.size == cue_count(gestures)
-    and (every at in 0..gestures.size { has_cue(arranged.cues, gestures, at, step_ms) })
+    and (every at in 0..gestures.size { has_cue(arranged.cues, gestures, timing, at) })
     and arranged.places.size == written.phrases.size
-    and every at, place in arranged.places { is_place_of(place, written, at) }
+    and every at, place in arranged.places { is_place_of(place, written, timing, at) }
 }
 
-pub spec fn has_cue(cues: [Cue], gestures: [Gesture], at: Int, step_ms: StepMs) -> Bool {
+// Pauses that touch share a cue.
+pub spec fn cue_count(gestures: [Gesture]) -> Int {
+  claim result >= 0
+
+  last = gestures.last() else return 0
+  before = gestures[..gestures.size - 1]
+  cue_count(before) + if last.sound is :pause and before.last()?.sound == :pause { 0 } else { 1 }
+}
+
+// A sound fills its cue's steps, and a pause lies within them.
+pub spec fn has_cue(cues: [Cue], gestures: [Gesture], timing: Timing, at: Int) -> Bool {
   if at < 0 or at >= gestures.size { return false }
   cue = cues.get(cue_count(gestures[..at + 1]) - 1) else return false
+  (start, end) = (timing.step(at), timing.step(at + 1))
   path_of_stroke(cue.stroke) == path_of(gestures[at].sound)
-    and is_timed(gestures, at, step_ms, cue.start, cue.end)
+    and if gestures[at].sound is :pause {
+      cue.start <= start and end <= cue.end
+    } else {
+      cue.start == start and end == cue.end
+    }
+}
+
+pub spec fn is_place_of(place: Place, written: Song, timing: Timing, at: Int) -> Bool {
+  phrases = written.phrases
+  0 <= at < phrases.size
+    and place.name == phrases[at].name
+    and place.line_number == phrases[at].line_number
+    and place.start == timing.step(gestures_in(phrases[..at]).size)
+    and place.end == timing.step(gestures_in(phrases[..at + 1]).size)
+}
+
+// The entry is in the whistle's range, and is long enough at its longest.
+spec fn is_playable(entries: [Entry], at: Int, lever: Follower) -> Bool {
+  0 <= at < entries.size
+    and entry_path(entries, at) == path_of(entries[at].sound)
+    and most_steps(entries[at]) >= entry_needs(entries, at, lever)
+}
+
+spec fn entry_path(entries: [Entry], at: Int) -> Path? {
+  if 0 <= at < entries.size { path_of_stroke(entries[at].stroke) } else { none }
+}
+
+spec fn entry_needs(entries: [Entry], at: Int, lever: Follower) -> Int {
+  opaque
+  least_steps(
+    entry_path(entries, at - 1),
+    entry_path(entries, at),
+    entry_path(entries, at + 1),
+    lever,
+  )
+}
+
+spec fn most_steps(entry: Entry) -> Int {
+  entry.end.step - entry.start.step + entry.end.spare - entry.start.spare
 }
 
 pub spec fn path_of_stroke(stroke: Stroke?) -> Path? {

@@ -73,27 +73,76 @@ pub spec fn valve_plays_cue(valve: [Height], arranged: Score, at: Int) -> Bool {
 
 // A tape that plays each of a song's cues plays the song.
 pub proof fn plays_the_song(strips: Tape, arranged: Score, written: Song) {
-  require score.is_score_of(arranged, written), strips.steps() == arranged.steps()
+  require score.is_score_of(arranged, written), strips.steps() >= arranged.steps()
   require every at in 0..arranged.cues.size {
     piston_plays_cue(strips.piston.heights, arranged, at)
       and valve_plays_cue(strips.valve.heights, arranged, at)
   }
 
-  claim faithful.plays_song(strips.piston.heights, strips.valve.heights, written)
+  piston = strips.piston.heights[..arranged.steps() + 1]
+  valve = strips.valve.heights[..arranged.steps() + 1]
+  claim faithful.plays_song(piston, valve, written, arranged.timing)
 
   gestures = faithful.gestures_in(written.phrases)
   prove every at in 0..gestures.size {
-    faithful.plays_gesture(
-      strips.piston.heights, strips.valve.heights, gestures, at, written.machine,
-    )
+    faithful.plays_gesture(piston, valve, gestures, arranged.timing, at, written.machine)
   } by {
     cue = score.cue_count(gestures[..at + 1]) - 1
-    prove piston_plays_cue(strips.piston.heights, arranged, cue)
-      and valve_plays_cue(strips.valve.heights, arranged, cue)
+    prove score.has_cue(arranged.cues, gestures, arranged.timing, at)
+    cue_is_within_song(strips, arranged, cue)
     if at + 1 == gestures.size {} else if gestures[at].sound is not :pause {
       prove score.cue_count(gestures[..at + 2]) == cue + 2
     }
   }
+}
+
+// What's cut after the song's end plays no part in any cue.
+proof fn cue_is_within_song(strips: Tape, arranged: Score, at: Int) {
+  require 0 <= at < arranged.cues.size, strips.steps() >= arranged.steps()
+  require piston_plays_cue(strips.piston.heights, arranged, at)
+  require valve_plays_cue(strips.valve.heights, arranged, at)
+  claim piston_plays_cue(strips.piston.heights[..arranged.steps() + 1], arranged, at)
+  claim valve_plays_cue(strips.valve.heights[..arranged.steps() + 1], arranged, at)
+
+  ends_within_song(arranged, at)
+  (cues, piston) = (arranged.cues, strips.piston.heights)
+  if path_at(cues, at) is some(path) {
+    next = path_at(cues, at + 1)
+    sound_is_left(
+      piston,
+      arranged.steps(),
+      arranged.follower,
+      path,
+      next,
+      cues[at].start,
+      cues[at].end,
+    )
+  }
+}
+
+proof fn ends_within_song(arranged: Score, at: Int) {
+  require 0 <= at < arranged.cues.size
+  claim arranged.cues[at].end <= arranged.steps()
+  decreases arranged.cues.size - at
+
+  if at + 1 < arranged.cues.size {
+    ends_within_song(arranged, at + 1)
+    prove score.has_time(arranged.cues, at + 1, arranged.follower)
+  }
+}
+
+proof fn sound_is_left(
+  piston: [Height],
+  steps: Int,
+  lever: Follower,
+  path: Path,
+  next: Path?,
+  start: Int,
+  end: Int,
+) {
+  require 0 <= end <= steps < piston.size,
+    faithful.piston_plays(piston, lever, path, next, start, end)
+  claim faithful.piston_plays(piston[..steps + 1], lever, path, next, start, end)
 }
 
 fn piston_profile(arranged: Score) -> Profile {

@@ -15,6 +15,8 @@ fn Entry.longest(self) -> i128 { @end.spare - @start.spare + @shortest() }
 // Where a mark falls, once each entry has been given a time to start and to end. Of the pauses that
 // share an entry, the later stretch first, so a mark moves only by what they can't gain.
 fn Mark.stretched(self, entries: [Entry], times: [Size]) -> Size {
+  claim result == stretched_step(self, entries, times)
+
   if @entries == 0 { return 0 }
   (entry, start, end) = (entries[@entries - 1], times[@entries - 1], times[@entries])
   unspent = end - start - entry.shortest() - (entry.end.spare - @spare)
@@ -39,18 +41,25 @@ type Timeline {
   entries: List<Entry> = [],
   ranges: List<Passage> = [],  // The pauses that may gain a step or more.
   gestures: ProofOnly<List<Gesture>> = proof_only([]),
+
+  // The mark before each gesture, and the first gesture of each entry. Both have one more, for the
+  // end.
+  marks: ProofOnly<List<Mark>> = proof_only([Mark { entries: 0, step: 0, spare: 0 }]),
+  firsts: ProofOnly<List<Size>> = proof_only([0]),
 }
-  claim @ms == @gestures.sum(gesture => gesture.ms)
-  claim (@entries.last()?.end.step else 0) == steps_taken(@gestures, @box.step_ms)
-  claim is_in_order(@entries) and @entries.size == cue_count(@gestures)
-  claim every at in 0..@gestures.size { has_gesture(@entries, @gestures, at, @box.step_ms) }
+  claim @ms == @gestures.sum(gesture => gesture.ms) and @gestures.size <= @ms
+  claim are_marks_of(@marks, @gestures, @box)
+  claim are_entries_of(@entries, @firsts, @marks, @gestures)
 
 fn Timeline.end(self) -> Mark {
+  claim result == @marks[@gestures.size]
+
   @entries.last()?.end else Mark { entries: 0, step: 0, spare: 0 }
 }
 
 fn Timeline.add(edit self, phrase: Size, line_number: Int, gesture: Gesture) {
   claim @gestures == old @gestures + [gesture] and @box == old @box
+  claim (old @marks).is_prefix_of(@marks)
 
   start = @end()
   @ms += gesture.ms
@@ -72,22 +81,40 @@ fn Timeline.add(edit self, phrase: Size, line_number: Int, gesture: Gesture) {
 
   spec before = @gestures
   @gestures = proof_only(@gestures + [gesture])
+  @marks = proof_only(@marks + [end])
+  @firsts = proof_only(@firsts[..@entries.size] + [@gestures.size])
   proof rounds_to_nearest(@gestures, @box.step_ms)
-  prove end.step == steps_taken(@gestures, @box.step_ms) and start.step <= end.step
-  prove every at in 0..=before.size { @gestures[..at] == before[..at] }
+  proof rounds_to_nearest(before, @box.step_ms)
   prove @gestures[..before.size + 1] == @gestures and @gestures[..before.size] == before
-  prove every at in 0..before.size { has_gesture(@entries, @gestures, at, @box.step_ms) } by {
-    prove has_gesture(old @entries, before, at, @box.step_ms)
+  prove start == (old @marks)[before.size] and is_joined == joins(@gestures, before.size)
+  prove is_next_mark(start, end, @gestures, before.size, @box)
+  proof marks_grow(old @marks, before, end, gesture, @box)
+  prove every at, entry in @entries {
+    is_entry_of(entry, at, @firsts[at], @firsts[at + 1], @marks, @gestures)
+  } by {
+    if at < (old @entries).size {
+      prove is_entry_of(
+        (old @entries)[at],
+        at,
+        (old @firsts)[at],
+        (old @firsts)[at + 1],
+        old @marks,
+        before,
+      )
+    }
   }
 }
 
 // Only a pause stretches, and only to make room for fixed changes.
 fn spare_steps(gesture: Gesture, box: Machine) -> Int {
+  claim result == most_gain(gesture, box)
+
   if gesture.sound is :pause and box.changes is :fixed { gesture.spare_ms / box.step_ms } else { 0 }
 }
 
 fn Timeline.add_line(edit self, phrase: Size, line: Line) {
   claim @gestures == old @gestures + repeated(line.gestures, line.times) and @box == old @box
+  claim (old @marks).is_prefix_of(@marks)
 
   for turn in 0..line.times {
     for at, gesture in line.gestures {
@@ -127,17 +154,21 @@ fn shortened(gesture: Gesture, most_ms: Count) -> Gesture {
 fn place_gestures(written: Song) -> (Timeline, List<Passage>) {
   claim result.0.box == written.machine and result.1.size <= written.phrases.size
   claim result.0.gestures == gestures_in(written.phrases[..result.1.size])
+  claim every at, passage in result.1 { is_passage_of(passage, result.0.marks, written, at) }
 
   longest_ms = machine.max_tracks * machine.steps_per_turn * written.machine.step_ms
   var timeline = Timeline { box: written.machine }, passages = List<Passage>()
   for index, phrase in written.phrases {
     invariant passages.size == index and timeline.gestures == gestures_in(written.phrases[..index])
+    invariant every at, passage in passages { is_passage_of(passage, timeline.marks, written, at) }
 
     if not phrase.ends_within(longest_ms - timeline.ms) { break }
     start = timeline.end()
+    spec before = timeline.marks
     for at, line in phrase.lines {
       invariant timeline.gestures
         == gestures_in(written.phrases[..index]) + gestures_on(phrase.lines[..at])
+      invariant before.is_prefix_of(timeline.marks)
 
       timeline.add_line(index, line)
     }
@@ -150,52 +181,84 @@ fn place_gestures(written: Song) -> (Timeline, List<Passage>) {
 
 // The rest is for claims.
 
-// Each starts where the one before ended, and no two pauses touch.
-spec fn is_in_order(entries: [Entry]) -> Bool {
-  every at, entry in entries {
-    if at == 0 {
-      entry.start.step == 0
-    } else {
-      entry.start == entries[at - 1].end
-        and not (entry.sound is :pause and entries[at - 1].sound is :pause)
+// The gesture is a pause that touches the one before.
+spec fn joins(gestures: [Gesture], at: Int) -> Bool {
+  0 < at < gestures.size and gestures[at].sound is :pause and gestures[at - 1].sound is :pause
+}
+
+spec fn is_next_mark(start: Mark, end: Mark, gestures: [Gesture], at: Int, box: Machine) -> Bool {
+  0 <= at < gestures.size
+    and start.step <= end.step == steps_taken(gestures[..at + 1], box.step_ms)
+    and end.spare == start.spare + most_gain(gestures[at], box)
+    and end.entries == start.entries + if joins(gestures, at) { 0 } else { 1 }
+}
+
+spec fn are_marks_of(marks: [Mark], gestures: [Gesture], box: Machine) -> Bool {
+  marks.size == gestures.size + 1
+    and marks[0] == Mark { entries: 0, step: 0, spare: 0 }
+    and every at in 0..gestures.size { is_next_mark(marks[at], marks[at + 1], gestures, at, box) }
+}
+
+// An entry runs between two marks, and holds one sound or all the pauses between two.
+spec fn is_entry_of(
+  entry: Entry,
+  index: Int,
+  from: Int,
+  to: Int,
+  marks: [Mark],
+  gestures: [Gesture],
+) -> Bool {
+  0 <= from < to <= gestures.size
+    and to < marks.size
+    and entry.start == marks[from]
+    and entry.end == marks[to]
+    and entry.start.entries == index
+    and (entry.stroke is none or path_of_stroke(entry.stroke) == path_of(entry.sound))
+    and (entry.stroke is none)
+      == (entry.sound is :pause or unplayable_pitch(entry.sound) is not none)
+    and (entry.sound is :pause or to == from + 1)
+    and not joins(gestures, from)
+    and every at in from..to {
+      gestures[at].sound == entry.sound and marks[at + 1].entries == index + 1
     }
-  }
 }
 
-// Pauses that touch share a cue.
-pub spec fn cue_count(gestures: [Gesture]) -> Int {
-  claim result >= 0
-
-  last = gestures.last() else return 0
-  before = gestures[..gestures.size - 1]
-  cue_count(before) + if last.sound is :pause and before.last()?.sound == :pause { 0 } else { 1 }
+spec fn are_entries_of(
+  entries: [Entry],
+  firsts: [Size],
+  marks: [Mark],
+  gestures: [Gesture],
+) -> Bool {
+  firsts.size == entries.size + 1
+    and marks.size == gestures.size + 1
+    and firsts[0] == 0
+    and firsts[entries.size] == gestures.size
+    and marks[gestures.size].entries == entries.size
+    and (every at, entry in entries {
+      is_entry_of(entry, at, firsts[at], firsts[at + 1], marks, gestures)
+    })
+    and every at in 0..gestures.size { is_in_its_entry(firsts, marks[at + 1].entries, at) }
 }
 
-// A sound fills its cue's steps, and a pause lies within them.
-pub spec fn is_timed(gestures: [Gesture], at: Int, step_ms: StepMs, start: Int, end: Int) -> Bool {
-  if at < 0 or at >= gestures.size { return false }
-  (from, to) = (steps_taken(gestures[..at], step_ms), steps_taken(gestures[..at + 1], step_ms))
-  if gestures[at].sound is :pause {
-    start <= from and to <= end
-  } else {
-    start == from and to == end
-  }
+spec fn is_in_its_entry(firsts: [Size], count: Int, at: Int) -> Bool {
+  0 < count < firsts.size and firsts[count - 1] <= at < firsts[count]
 }
 
-spec fn has_gesture(entries: [Entry], gestures: [Gesture], at: Int, step_ms: StepMs) -> Bool {
-  if at < 0 or at >= gestures.size { return false }
-  entry = entries.get(cue_count(gestures[..at + 1]) - 1) else return false
-  entry.sound == gestures[at].sound
-    and is_timed(gestures, at, step_ms, entry.start.step, entry.end.step)
-}
-
-pub spec fn is_place_of(place: Place, written: Song, at: Int) -> Bool {
-  (phrases, step_ms) = (written.phrases, written.machine.step_ms)
+// A phrase's passage runs between the marks at its ends.
+spec fn is_passage_of(passage: Passage, marks: [Mark], written: Song, at: Int) -> Bool {
+  phrases = written.phrases
   0 <= at < phrases.size
-    and place.name == phrases[at].name
-    and place.line_number == phrases[at].line_number
-    and place.start == steps_taken(gestures_in(phrases[..at]), step_ms)
-    and place.end == steps_taken(gestures_in(phrases[..at + 1]), step_ms)
+    and passage.line_number == phrases[at].line_number
+    and marks.get(gestures_in(phrases[..at]).size) == passage.start
+    and marks.get(gestures_in(phrases[..at + 1]).size) == passage.end
+}
+
+proof fn marks_grow(marks: [Mark], gestures: [Gesture], end: Mark, gesture: Gesture, box: Machine) {
+  require are_marks_of(marks, gestures, box)
+  require is_next_mark(marks[gestures.size], end, gestures + [gesture], gestures.size, box)
+  claim are_marks_of(marks + [end], gestures + [gesture], box)
+
+  prove every at in 0..=gestures.size { (gestures + [gesture])[..at] == gestures[..at] }
 }
 
 proof fn rounds_to_nearest(gestures: [Gesture], step_ms: StepMs) {
