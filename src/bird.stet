@@ -28,8 +28,10 @@ pub fn build(written: Song) -> Bird {
       and result.cams.tracks.size <= written.machine.tracks
   }
 
+  // With fixed changes, the piston parks at the first pitch, and nothing is later than it must be.
   claim if succeeds and written.machine.changes is :fixed {
     result.cams.tracks[0].piston[0] == faithful.park_height(gestures_in(written.phrases))
+      and faithful.is_earliest(result.timing, gestures_in(written.phrases), written.machine)
   }
 
   // Turning them plays every gesture as it's written, and later only by what the pauses before it

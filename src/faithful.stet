@@ -228,3 +228,70 @@ pub spec fn park_height(gestures: [Gesture]) -> Int {
   first = gestures.find_where(gesture => gesture.sound is not :pause) else return 0
   path_of(gestures[first].sound)?.from else 0
 }
+
+// It's none for a pause, and beyond either end of the song.
+pub spec fn gesture_path(gestures: [Gesture], at: Int) -> Path? {
+  if 0 <= at < gestures.size { path_of(gestures[at].sound) } else { none }
+}
+
+// These gestures are all the pauses between two sounds, or at one end of the song.
+pub spec fn is_silence(gestures: [Gesture], from: Int, to: Int) -> Bool {
+  0 <= from < to <= gestures.size
+    and (from == 0 or gestures[from - 1].sound is not :pause)
+    and (to == gestures.size or gestures[to].sound is not :pause)
+    and every at in from..to { gestures[at].sound is :pause }
+}
+
+// A silence has at least a step, and time for the piston to get from one sound to the next.
+pub spec fn has_time_to_leap(
+  timing: Timing,
+  gestures: [Gesture],
+  from: Int,
+  to: Int,
+  lever: Follower,
+) -> Bool {
+  steps = timing.step(to) - timing.step(from)
+  steps >= 1
+    and if gesture_path(gestures, from - 1) is some(before)
+        and gesture_path(gestures, to) is some(after) {
+          steps >= leap_steps(lever, before.height_after(before.legs), after.from)
+        }
+}
+
+pub spec fn is_out_of_the_way(timing: Timing, gestures: [Gesture], at: Int, box: Machine) -> Bool {
+  (before, after) = (gesture_path(gestures, at - 1), gesture_path(gestures, at + 1))
+  (start, end) = (timing.step(at), timing.step(at + 1))
+  is_clear(
+    before,
+    gesture_path(gestures, at),
+    after,
+    start,
+    end,
+    park_height(gestures),
+    box.shift_steps,
+    box.follower,
+  )
+}
+
+// The pauses have lengths that they're allowed, and that leave room for fixed changes.
+pub spec fn leaves_room(timing: Timing, gestures: [Gesture], box: Machine) -> Bool {
+  is_timing_of(timing, gestures, box)
+    and (every at in 0..gestures.size { is_out_of_the_way(timing, gestures, at, box) })
+    and every from: Int, to: Int {
+      if is_silence(gestures, from, to) {
+        has_time_to_leap(timing, gestures, from, to, box.follower)
+      }
+    }
+}
+
+pub spec fn Timing.is_no_later(self, other: Timing) -> Bool {
+  every at, step in @steps { step <= other.step(at) }
+}
+
+// It leaves room for fixed changes, and no other way of doing so has any gesture sooner.
+pub spec fn is_earliest(timing: Timing, gestures: [Gesture], box: Machine) -> Bool {
+  opaque
+  leaves_room(timing, gestures, box) and every other: Timing {
+    if leaves_room(other, gestures, box) { timing.is_no_later(other) }
+  }
+}

@@ -15,9 +15,7 @@ fn park_for(entries: [Entry], box: Machine) -> Park? {
 // get back. That holds even with other chirps between, since it can't go faster by way of them.
 fn slot_of(entries: [Entry], at: Size, park: Park, lever: Follower) -> Slot {
   proved require sounds_are_rigid(entries)
-  claim every start: Size, end: Size {
-    result.allows(start, end) == entry_fits(entries, at, start, end, park, lever)
-  }
+  claim is_slot_of(result, entries, at, park, lever)
 
   entry = entries[at]
   var slot = Slot {
@@ -41,13 +39,34 @@ fn slot_of(entries: [Entry], at: Size, park: Park, lever: Follower) -> Slot {
 }
 
 // Returns the step at which each entry starts, and then the one at which the song ends.
-fn fit_changes(written: Song, entries: [Entry], park: Park) -> List<Size> {
-  proved require sounds_are_rigid(entries)
-  claim if succeeds { entries_fit(entries, result, park, written.machine.follower) }
+fn fit_changes(written: Song, timeline: Timeline, park: Park) -> List<Size> {
+  proved require is_all_playable(timeline) and is_park_of(park, timeline)
+  claim if succeeds {
+    entries_fit(timeline.entries, result, park, timeline.box.follower)
+      and faithful.is_earliest(timing_of(timeline, result), timeline.gestures, timeline.box)
+  }
 
-  lever = written.machine.follower
+  // If any lengths leave room for the changes, the song isn't refused here.
+  claim every other: Timing {
+    if leaves_room(other, timeline.gestures, timeline.box) { succeeds }
+  }
+
+  (entries, lever) = (timeline.entries, timeline.box.follower)
+  proof entries_are_in_order(timeline)
   slots = List.filled_by(entries.size, at => slot_of(entries, at, park, lever))
-  if schedule.earliest(slots) is some(times) { return times }
+  prove every other: Timing {
+    if leaves_room(other, timeline.gestures, timeline.box) {
+      schedule.is_schedule(slots, entry_timing(timeline, other))
+    }
+  } by {
+    room_makes_a_schedule(timeline, park, slots, other)
+  }
+
+  if schedule.earliest(slots) is some(times) {
+    proof earliest_schedule_is_earliest(timeline, park, times)
+    return times
+  }
+
   fail Impossible { misfits: [chirp_in_the_way(written, entries, slots)] }
 }
 
@@ -116,4 +135,15 @@ spec fn entries_fit(entries: [Entry], times: [Size], park: Park?, lever: Followe
 
 spec fn sounds_are_rigid(entries: [Entry]) -> Bool {
   every entry in entries { entry.stroke is none or entry.end.spare == entry.start.spare }
+}
+
+spec fn is_slot_of(slot: Slot, entries: [Entry], at: Int, park: Park, lever: Follower) -> Bool {
+  every times: Timing {
+    (start, end) = (times.step(at), times.step(at + 1))
+    slot.allows(start, end) == (start >= 0 and entry_fits(entries, at, start, end, park, lever))
+  }
+}
+
+spec fn is_park_of(park: Park, timeline: Timeline) -> Bool {
+  park.height == faithful.park_height(timeline.gestures) and park.shift == timeline.box.shift_steps
 }

@@ -5,6 +5,7 @@
 // back from the end, to learn the angles from which all the rest can be fitted. Then it goes
 // forward, and ends each slot at the first of those angles. Its work doesn't depend on how far a
 // slot may stretch.
+import ./faithful { Timing }
 import ./machine { steps_per_turn }
 
 // It starts between these two angles, and lasts between these two numbers of steps, ends included.
@@ -17,15 +18,15 @@ type Angles = [Bool; steps_per_turn]
 
 // Returns the step at which each slot starts, and then the one at which the last ends.
 pub fn earliest(slots: [Slot]) -> List<Size>? {
-  claim if result is some(times) { is_schedule(slots, times) }
+  claim if result is some(times) { is_schedule(slots, as_timing(times)) }
 
   // If there's any schedule, one is found, and nothing in it comes later.
-  claim every other: List<Size> {
+  claim every other: Timing {
     if is_schedule(slots, other) { result is some(times) and is_no_later(times, other) }
   }
 
   workable = workable_angles(slots)
-  prove every other: List<Size> {
+  prove every other: Timing {
     if is_schedule(slots, other) { keeps_to(workable, other, 0) }
   } by {
     only_workable_angles_work(slots, workable, other, 0)
@@ -37,7 +38,7 @@ pub fn earliest(slots: [Slot]) -> List<Size>? {
   for at, slot in slots {
     invariant times.size == at + 1 and times[0] == 0 and has_step(workable[at], times[at])
     invariant every done in 0..at { slots[done].allows(times[done], times[done + 1]) }
-    invariant every other: List<Size> {
+    invariant every other: Timing {
       if is_schedule(slots, other) { is_no_later(times, other) }
     }
 
@@ -138,17 +139,19 @@ fn first_step_at(angles: Angles, from: Size) -> Size? {
 // The rest is for claims.
 
 pub spec fn Slot.allows(self, start: Int, end: Int) -> Bool {
-  @first_angle <= start % 360 <= @last_angle and @shortest <= end - start <= @longest
+  start >= 0 and @first_angle <= start % 360 <= @last_angle and @shortest <= end - start <= @longest
 }
 
-pub spec fn is_schedule(slots: [Slot], times: [Size]) -> Bool {
-  times.size == slots.size + 1
-    and times[0] == 0
-    and every at, slot in slots { slot.allows(times[at], times[at + 1]) }
+pub spec fn is_schedule(slots: [Slot], times: Timing) -> Bool {
+  times.steps.size == slots.size + 1
+    and times.step(0) == 0
+    and every at, slot in slots { slot.allows(times.step(at), times.step(at + 1)) }
 }
 
-pub spec fn is_no_later(times: [Size], other: [Size]) -> Bool {
-  times.size <= other.size and every at, time in times { time <= other[at] }
+pub spec fn as_timing(times: [Size]) -> Timing { Timing { steps: times.map(time => Int(time)) } }
+
+pub spec fn is_no_later(times: [Size], other: Timing) -> Bool {
+  every at, time in times { time <= other.step(at) }
 }
 
 spec fn has_step(angles: Angles, step: Int) -> Bool { step >= 0 and angles[step % 360] }
@@ -175,19 +178,19 @@ spec fn are_workable(slots: [Slot], workable: [Angles]) -> Bool {
     and every at, slot in slots { slot.leads(workable[at], workable[at + 1]) }
 }
 
-spec fn keeps_to(workable: [Angles], times: [Size], from: Size) -> Bool {
-  workable.size == times.size and every at in from..times.size { has_step(workable[at], times[at]) }
+spec fn keeps_to(workable: [Angles], times: Timing, from: Size) -> Bool {
+  every at in from..workable.size { has_step(workable[at], times.step(at)) }
 }
 
-proof fn only_workable_angles_work(slots: [Slot], workable: [Angles], times: [Size], from: Size) {
+proof fn only_workable_angles_work(slots: [Slot], workable: [Angles], times: Timing, from: Size) {
   require are_workable(slots, workable), is_schedule(slots, times), from <= slots.size
   claim keeps_to(workable, times, from)
   decreases slots.size - from
 
   if from < slots.size {
     only_workable_angles_work(slots, workable, times, from + 1)
-    prove has_step(workable[from + 1], times[from + 1] - times[from] / 360 * 360)
-    prove slots[from].can_reach(workable[from + 1], times[from] % 360)
+    prove has_step(workable[from + 1], times.step(from + 1) - times.step(from) / 360 * 360)
+    prove slots[from].can_reach(workable[from + 1], times.step(from) % 360)
   }
 }
 

@@ -1,8 +1,9 @@
 // Gives each gesture its place among the cam's steps, and checks that the followers can make it.
-part timeline, parking, proofs/stretching
+part timeline, parking, proofs/stretching, proofs/earliest
 
 import ./faithful {
-  Path, Timing, gestures_in, gestures_on, is_timing_of, most_gain, path_of, repeated, steps_taken,
+  Path, Timing, gestures_in, gestures_on, is_timing_of, leaves_room, most_gain, path_of, repeated,
+  steps_taken,
 }
 import ./follower { Follower, Height, leap_steps }
 import ./machine { Machine, ShiftSteps, StepMs, steps_per_turn }
@@ -79,6 +80,7 @@ pub fn arrange(written: Song) -> Score {
   claim if succeeds and result.park is some(park) {
     park.shift == written.machine.shift_steps
       and park.height == faithful.park_height(gestures_in(written.phrases))
+      and faithful.is_earliest(result.timing, gestures_in(written.phrases), written.machine)
       and result.steps() <= 360 * written.machine.tracks
   }
 
@@ -86,15 +88,15 @@ pub fn arrange(written: Song) -> Score {
   (timeline, passages) = lay_out(written)
   entries = timeline.entries
   proof entries_are_in_order(timeline)
+  proof parks_at_first_pitch(timeline)
   park = park_for(entries, box)
   times = if park is some(parked) {
-    fit_changes(written, entries, parked)
+    fit_changes(written, timeline, parked)
   } else {
     written_times(entries)
   }
 
   proof if park is none { written_times_fit(timeline, times) }
-  proof parks_at_first_pitch(timeline)
   proof times_every_gesture(timeline, times)
   cues = List.filled_by(entries.size, at => Cue {
     stroke: entries[at].stroke,
@@ -109,16 +111,20 @@ pub fn arrange(written: Song) -> Score {
     end: passages[at].end.stretched(entries, times),
   })
 
+  // The claim is proved without these two steps, but only by a much longer search.
+  spec timing = timing_of(timeline, times)
+  prove every at in 0..timeline.gestures.size { has_cue(cues, timeline.gestures, timing, at) } by {
+    prove is_timed(timeline, times, at)
+    prove is_playable(entries, cue_count(timeline.gestures[..at + 1]) - 1, box.follower)
+  }
+
+  prove every at, place in places { is_place_of(place, written, timing, at) } by {
+    prove is_passage_of(passages[at], timeline.marks, written, at)
+  }
+
   if park is not none { refuse_if_out_of_turns(places, times[entries.size], box) }
   stretches = timeline.ranges.filter_map(range => range.stretch(entries, times))
-  Score {
-    follower: box.follower,
-    cues,
-    places,
-    stretches,
-    park,
-    timing: proof_only(timing_of(timeline, times)),
-  }
+  Score { follower: box.follower, cues, places, stretches, park, timing: proof_only(timing) }
 }
 
 fn written_times(entries: [Entry]) -> List<Size> {
