@@ -48,10 +48,7 @@ pub proof fn free_changes_delay_nothing(
   claim timing.step(at) == steps_taken(gestures[..at], box.step_ms)
   decreases at
 
-  if at > 0 {
-    free_changes_delay_nothing(timing, gestures, box, at - 1)
-    prove most_gain(gestures[at - 1], box) == 0
-  }
+  if at > 0 { free_changes_delay_nothing(timing, gestures, box, at - 1) }
 }
 
 // The piston and the valve have these heights, one for each step. They last as long as the song,

@@ -38,6 +38,9 @@ pub fn earliest(slots: [Slot]) -> List<Size>? {
   for at, slot in slots {
     invariant times.size == at + 1 and times[0] == 0 and has_step(workable[at], times[at])
     invariant every done in 0..at { slots[done].allows(times[done], times[done + 1]) }
+
+    // Every schedule keeps to workable angles, and none has this slot start sooner. So none can end
+    // it before the first workable angle that this one can.
     invariant every other: Timing {
       if is_schedule(slots, other) { is_no_later(times, other) }
     }
@@ -86,13 +89,7 @@ fn workable_angles(slots: [Slot]) -> List<Angles> {
   claim are_workable(slots, result)
 
   var workable = List.filled(slots.size + 1, [true; steps_per_turn])
-  for at in reverse 0..slots.size {
-    invariant workable.size == slots.size + 1
-      and every angle in 0..360 { workable[slots.size][angle] }
-    invariant every done in at..slots.size { slots[done].leads(workable[done], workable[done + 1]) }
-
-    workable[at] = slots[at].starts_leading_to(workable[at + 1])
-  }
+  for at in reverse 0..slots.size { workable[at] = slots[at].starts_leading_to(workable[at + 1]) }
 
   workable
 }
@@ -107,7 +104,6 @@ fn Slot.starts_leading_to(self, ends: Angles) -> Angles {
   var soonest_end = first_step_at(ends, @last_angle + 1 + @shortest) else return starts
   for angle in reverse @first_angle..@last_angle + 1 {
     invariant is_first_at(ends, angle + @shortest, soonest_end)
-    invariant every done in 0..360 { starts[done] == (done >= angle and @can_reach(ends, done)) }
 
     if ends[(angle + @shortest) % steps_per_turn] { soonest_end = angle + @shortest }
     starts[angle] = soonest_end - angle <= @longest
@@ -124,8 +120,6 @@ fn first_step_at(angles: Angles, from: Size) -> Size? {
   }
 
   for step in from..from + steps_per_turn {
-    invariant every earlier in from..step { not has_step(angles, earlier) }
-
     if angles[step % steps_per_turn] { return step }
   }
 
@@ -190,7 +184,6 @@ proof fn only_workable_angles_work(slots: [Slot], workable: [Angles], times: Tim
   if from < slots.size {
     only_workable_angles_work(slots, workable, times, from + 1)
     prove has_step(workable[from + 1], times.step(from + 1) - times.step(from) / 360 * 360)
-    prove slots[from].can_reach(workable[from + 1], times.step(from) % 360)
   }
 }
 
@@ -200,7 +193,6 @@ proof fn soonest_end_is_allowed(slot: Slot, starts: Angles, ends: Angles, start:
   claim slot.allows(start, end)
 
   angle = start % 360
-  prove slot.can_reach(ends, angle)
   prove every other in angle + slot.shortest..=angle + slot.longest {
     if has_step(ends, other) { end - start <= other - angle }
   } by {

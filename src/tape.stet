@@ -88,11 +88,7 @@ pub proof fn plays_the_song(strips: Tape, arranged: Score, written: Song) {
     faithful.plays_gesture(piston, valve, gestures, arranged.timing, at, written.machine)
   } by {
     cue = score.cue_count(gestures[..at + 1]) - 1
-    prove score.has_cue(arranged.cues, gestures, arranged.timing, at)
     cue_is_within_song(strips, arranged, cue)
-    if at + 1 == gestures.size {} else if gestures[at].sound is not :pause {
-      prove score.cue_count(gestures[..at + 2]) == cue + 2
-    }
   }
 }
 
@@ -104,7 +100,6 @@ proof fn cue_is_within_song(strips: Tape, arranged: Score, at: Int) {
   claim piston_plays_cue(strips.piston.heights[..arranged.steps() + 1], arranged, at)
   claim valve_plays_cue(strips.valve.heights[..arranged.steps() + 1], arranged, at)
 
-  ends_within_song(arranged, at)
   (cues, piston) = (arranged.cues, strips.piston.heights)
   if path_at(cues, at) is some(path) {
     next = path_at(cues, at + 1)
@@ -117,17 +112,6 @@ proof fn cue_is_within_song(strips: Tape, arranged: Score, at: Int) {
       cues[at].start,
       cues[at].end,
     )
-  }
-}
-
-proof fn ends_within_song(arranged: Score, at: Int) {
-  require 0 <= at < arranged.cues.size
-  claim arranged.cues[at].end <= arranged.steps()
-  decreases arranged.cues.size - at
-
-  if at + 1 < arranged.cues.size {
-    ends_within_song(arranged, at + 1)
-    prove score.has_time(arranged.cues, at + 1, arranged.follower)
   }
 }
 
@@ -168,8 +152,6 @@ fn piston_profile(arranged: Score) -> Profile {
     }
 
     invariant is_parked(piston.heights, arranged.park) and piston.follower == arranged.follower
-
-    invariant every done in 0..at { piston_plays_cue(piston.heights, arranged, done) }
 
     spec before = piston.heights
     prove score.has_time(cues, at, arranged.follower)

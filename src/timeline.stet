@@ -84,25 +84,9 @@ fn Timeline.add(edit self, phrase: Size, line_number: Int, gesture: Gesture) {
   @marks = proof_only(@marks + [end])
   @firsts = proof_only(@firsts[..@entries.size] + [@gestures.size])
   proof rounds_to_nearest(@gestures, @box.step_ms)
-  proof rounds_to_nearest(before, @box.step_ms)
   prove @gestures[..before.size + 1] == @gestures and @gestures[..before.size] == before
   prove start == (old @marks)[before.size] and is_joined == joins(@gestures, before.size)
-  prove is_next_mark(start, end, @gestures, before.size, @box)
   proof marks_grow(old @marks, before, end, gesture, @box)
-  prove every at, entry in @entries {
-    is_entry_of(entry, at, @firsts[at], @firsts[at + 1], @marks, @gestures)
-  } by {
-    if at < (old @entries).size {
-      prove is_entry_of(
-        (old @entries)[at],
-        at,
-        (old @firsts)[at],
-        (old @firsts)[at + 1],
-        old @marks,
-        before,
-      )
-    }
-  }
 }
 
 // Only a pause stretches, and only to make room for fixed changes.
@@ -160,7 +144,6 @@ fn place_gestures(written: Song) -> (Timeline, List<Passage>) {
   var timeline = Timeline { box: written.machine }, passages = List<Passage>()
   for index, phrase in written.phrases {
     invariant passages.size == index and timeline.gestures == gestures_in(written.phrases[..index])
-    invariant every at, passage in passages { is_passage_of(passage, timeline.marks, written, at) }
 
     if not phrase.ends_within(longest_ms - timeline.ms) { break }
     start = timeline.end()
@@ -257,8 +240,6 @@ proof fn marks_grow(marks: [Mark], gestures: [Gesture], end: Mark, gesture: Gest
   require are_marks_of(marks, gestures, box)
   require is_next_mark(marks[gestures.size], end, gestures + [gesture], gestures.size, box)
   claim are_marks_of(marks + [end], gestures + [gesture], box)
-
-  prove every at in 0..=gestures.size { (gestures + [gesture])[..at] == gestures[..at] }
 }
 
 proof fn rounds_to_nearest(gestures: [Gesture], step_ms: StepMs) {

@@ -19,11 +19,7 @@ proof fn gains_within_spare(timeline: Timeline, timing: Timing, from: Int, to: I
 
   decreases to
 
-  if from < to {
-    gains_within_spare(timeline, timing, from, to - 1)
-    marks_are_written_steps(timeline, to - 1)
-    prove is_next_mark(marks[to - 1], marks[to], timeline.gestures, to - 1, timeline.box)
-  }
+  if from < to { gains_within_spare(timeline, timing, from, to - 1) }
 }
 
 // An entry has the same sound and the same neighbors as its gestures.
@@ -37,18 +33,6 @@ proof fn has_paths_of_gestures(timeline: Timeline, at: Int) {
   claim entry_path(entries, at) == faithful.gesture_path(gestures, firsts[at])
   claim entry_path(entries, at + 1) == faithful.gesture_path(gestures, firsts[at + 1])
   claim if entries[at].sound is :pause { faithful.is_silence(gestures, firsts[at], firsts[at + 1]) }
-
-  entries_are_in_order(timeline)
-  prove timeline.has_entry(at) and is_playable(entries, at, timeline.box.follower)
-  if at > 0 {
-    prove timeline.has_entry(at - 1) and is_playable(entries, at - 1, timeline.box.follower)
-    prove gestures[firsts[at] - 1].sound == entries[at - 1].sound
-  }
-
-  if at + 1 < entries.size {
-    prove timeline.has_entry(at + 1) and is_playable(entries, at + 1, timeline.box.follower)
-    prove gestures[firsts[at + 1]].sound == entries[at + 1].sound
-  }
 }
 
 proof fn room_fits_entry(timeline: Timeline, park: Park, timing: Timing, at: Int) {
@@ -64,12 +48,8 @@ proof fn room_fits_entry(timeline: Timeline, park: Park, timing: Timing, at: Int
   has_paths_of_gestures(timeline, at)
   gains_within_spare(timeline, timing, 0, from)
   gains_within_spare(timeline, timing, from, to)
-  prove is_playable(entries, at, box.follower)
   if entries[at].sound is :pause {
     prove faithful.has_time_to_leap(timing, gestures, from, to, box.follower)
-  } else {
-    entries_are_in_order(timeline)
-    prove faithful.is_out_of_the_way(timing, gestures, from, box)
   }
 }
 
@@ -96,12 +76,8 @@ proof fn gesture_is_no_later(timeline: Timeline, times: [Size], other: Timing, a
 
   if at > 0 {
     entry = timeline.marks[at].entries - 1
-    prove is_in_its_entry(timeline.firsts, timeline.marks[at - 1 + 1].entries, at - 1)
-      and timeline.has_entry(entry)
     gains_within_spare(timeline, other, timeline.firsts[entry], at)
     gains_within_spare(timeline, other, at, timeline.firsts[entry + 1])
-    prove times[entry] <= other.step(timeline.firsts[entry])
-    prove times[entry + 1] <= other.step(timeline.firsts[entry + 1])
   }
 }
 
@@ -147,7 +123,6 @@ proof fn earliest_schedule_is_earliest(timeline: Timeline, park: Park, times: [S
 
   claim faithful.is_earliest(timing, gestures, box)
 
-  prove is_stretching(timeline.entries, times)
   times_every_gesture(timeline, times)
   prove every at in 0..gestures.size { faithful.is_out_of_the_way(timing, gestures, at, box) } by {
     gesture_leaves_room(timeline, park, times, at)

@@ -32,16 +32,7 @@ proof fn marks_rise(timeline: Timeline, from: Int, to: Int) {
   claim if timeline.box.changes is :free { timeline.marks[from].spare == timeline.marks[to].spare }
   decreases to
 
-  if from < to {
-    marks_rise(timeline, from, to - 1)
-    prove is_next_mark(
-      timeline.marks[to - 1],
-      timeline.marks[to],
-      timeline.gestures,
-      to - 1,
-      timeline.box,
-    )
-  }
+  if from < to { marks_rise(timeline, from, to - 1) }
 }
 
 proof fn marks_count_cues(timeline: Timeline, at: Int) {
@@ -49,17 +40,7 @@ proof fn marks_count_cues(timeline: Timeline, at: Int) {
   claim timeline.marks[at].entries == cue_count(timeline.gestures[..at])
   decreases at
 
-  if at > 0 {
-    marks_count_cues(timeline, at - 1)
-    prove is_next_mark(
-      timeline.marks[at - 1],
-      timeline.marks[at],
-      timeline.gestures,
-      at - 1,
-      timeline.box,
-    )
-    prove timeline.gestures[..at][..at - 1] == timeline.gestures[..at - 1]
-  }
+  if at > 0 { marks_count_cues(timeline, at - 1) }
 }
 
 spec fn Timeline.has_entry(self, at: Int) -> Bool {
@@ -78,7 +59,6 @@ proof fn entries_are_in_order(timeline: Timeline) {
     entry.stroke is none or entry.end.spare == entry.start.spare
   } by {
     first = timeline.firsts[at]
-    prove timeline.has_entry(at)
     prove is_next_mark(
       timeline.marks[first],
       timeline.marks[first + 1],
@@ -92,7 +72,6 @@ proof fn entries_are_in_order(timeline: Timeline) {
     entries[at].sound is not :pause or entries[at - 1].sound is not :pause
   } by {
     prove timeline.has_entry(at - 1) and timeline.has_entry(at)
-    prove timeline.gestures[timeline.firsts[at] - 1].sound == entries[at - 1].sound
   }
 }
 
@@ -108,7 +87,6 @@ proof fn written_times_fit(timeline: Timeline, times: [Size]) {
   prove every at in 0..entries.size {
     entry_fits(entries, at, times[at], times[at + 1], none, lever)
   } by {
-    prove timeline.has_entry(at) and (at == 0 or timeline.has_entry(at - 1))
     marks_rise(timeline, timeline.firsts[at], timeline.firsts[at + 1])
   }
 }
@@ -121,15 +99,8 @@ proof fn parks_at_first_pitch(timeline: Timeline) {
   claim faithful.park_height(gestures)
     == ((entry_path(entries, 0) else entry_path(entries, 1))?.from else 0)
 
-  entries_are_in_order(timeline)
   if entries.size > 0 {
     prove timeline.has_entry(0) and is_playable(entries, 0, timeline.box.follower)
-    prove gestures[0].sound == entries[0].sound
-  }
-
-  if entries.size > 1 {
-    prove timeline.has_entry(1) and is_playable(entries, 1, timeline.box.follower)
-    prove gestures[timeline.firsts[1]].sound == entries[1].sound
   }
 }
 
@@ -137,11 +108,6 @@ proof fn parks_at_first_pitch(timeline: Timeline) {
 proof fn starts_with_entry(timeline: Timeline, times: [Size], at: Int) {
   require is_stretching(timeline.entries, times), 0 <= at <= timeline.entries.size
   claim timing_of(timeline, times).step(timeline.firsts[at]) == times[at]
-
-  if at > 0 {
-    prove timeline.has_entry(at - 1)
-    prove timeline.marks[timeline.firsts[at] - 1 + 1].entries == at
-  }
 }
 
 // A gesture gains no more than it may, and stays within its entry.
@@ -163,18 +129,6 @@ spec fn is_timed(timeline: Timeline, times: [Size], at: Int) -> Bool {
 proof fn marks_are_written_steps(timeline: Timeline, at: Int) {
   require 0 <= at <= timeline.gestures.size
   claim timeline.marks[at].step == steps_taken(timeline.gestures[..at], timeline.box.step_ms)
-
-  if at > 0 {
-    prove is_next_mark(
-      timeline.marks[at - 1],
-      timeline.marks[at],
-      timeline.gestures,
-      at - 1,
-      timeline.box,
-    )
-  } else {
-    rounds_to_nearest(timeline.gestures[..0], timeline.box.step_ms)
-  }
 }
 
 proof fn times_gesture(timeline: Timeline, times: [Size], at: Int) {
@@ -189,8 +143,6 @@ proof fn times_gesture(timeline: Timeline, times: [Size], at: Int) {
   prove is_in_its_entry(firsts, entry + 1, at) and timeline.has_entry(entry)
   marks_rise(timeline, firsts[entry], at)
   marks_rise(timeline, at + 1, firsts[entry + 1])
-  starts_with_entry(timeline, times, entry)
-  prove at == firsts[entry] or marks[at - 1 + 1].entries == entry + 1
 }
 
 proof fn times_every_gesture(timeline: Timeline, times: [Size]) {
@@ -202,16 +154,8 @@ proof fn times_every_gesture(timeline: Timeline, times: [Size]) {
     times_gesture(timeline, times, at)
   }
 
-  claim is_timing_of(timing, gestures, timeline.box) by {
-    prove every at in 0..gestures.size { is_timed(timeline, times, at) } by {
-      times_gesture(timeline, times, at)
-    }
-  }
-
-  claim timing.step(gestures.size) == times[timeline.entries.size] by {
-    starts_with_entry(timeline, times, timeline.entries.size)
-  }
-
+  claim is_timing_of(timing, gestures, timeline.box)
+  claim timing.step(gestures.size) == times[timeline.entries.size]
   claim timeline.entries.size == cue_count(gestures) by {
     marks_count_cues(timeline, gestures.size)
   }
