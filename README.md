@@ -10,7 +10,7 @@ of cams, and then simulates the spring, bellows and sliding whistle that play th
 | Command | Writes |
 |-|-|
 | `sing` | The sound, as a 48 kHz WAV file |
-| `plan` | Each phrase's time, tracks, chirps and breaths, and the time that each track covers |
+| `plan` | Each phrase's time, tracks, chirps and breaths, the time that each track covers, and any pauses that stretched |
 | `cams` | Each cam as 360 bytes: its height at each degree, in hundredths of a millimeter |
 | `motion` | The piston, valve, beak, breaths, air and spring at each step, as CSV |
 
@@ -39,21 +39,47 @@ A pitch is a note such as `F#7` or `Bb6`, or a number of hertz. The whistle play
 | `climb` | 15 | 1 to 255 | The most that a cam may rise in one degree |
 | `fall` | 40 | 1 to 255 | The most that it may drop in one degree |
 | `bellows` | 16 | 5 to 1000 | Milliliters of air that the reservoir holds |
+| `changes` | `free` | `free` or `fixed` | Whether tracks may change at any angle, or only at the end of a turn |
 
 ## How the box works
 Each track has two cams. One pushes the whistle's piston, and the other opens the air valve and the
-beak. The stack turns steadily, and the followers spend less than one turn on each track, so with
+beak. The stack turns steadily, and the followers spend at most one turn on each track, so with
 the defaults a song needs a pause of 50 ms at least every 1.7 s or so. songbird uses the fewest
-tracks that it can, and keeps the changes away from the ends of their pauses. The spring refills the
+tracks that it can, and keeps free changes away from the ends of their pauses. The spring refills the
 bellows in strokes of up to 4 ml, each followed by a breath of 100 ms. During a sound it waits for
 room for a whole stroke, and in a pause it fills whatever room there is.
 
 The box's dimensions are guesses. The whistle's range, the air that it uses, the feeder and the
 spring's strength haven't been measured on a real box.
 
+## A box that changes tracks once a turn
+With `changes fixed`, track 1 plays the first turn from 0 degrees, track 2 the second, and so on. The
+last `shift` degrees of every turn are a change, in which the valve is shut and the piston is parked
+at the song's first pitch. So each chirp has to lie between two changes, with time for the piston to
+come from park and to get back. To make room, give some pauses a range:
+
+    changes fixed
+
+    phrase call
+      note C7 1000, pause 200 to 900  # at least 200 ms, and at most 900
+
+    phrase answer
+      slide C8 C7 800
+
+Such a pause gains whole steps, and all that follows moves later by as much. Each repeat stretches
+separately. Of the lengths that fit, songbird uses those that let every gesture start earliest, so
+where pauses touch, the later stretches first. All four commands use the stretched times, and `plan`
+ends with a row for each pause that gained time:
+
+    line  from ms  to ms  added ms
+    4        1000   1830       630
+
+songs/nightingale-fixed.song is the nightingale for this box.
+
 ## Limits that you may run into
-A phrase is never moved or simplified to make it fit. If even one is too steep, out of range, too
-long for a track, past the last track or short of air, the whole song is refused:
+A phrase is never simplified to make it fit, and it moves only when a pause with a range stretches.
+If even one is too steep, out of range, too long for a track, in the way of a fixed change, past the
+last track or short of air, the whole song is refused:
 
     $ printf 'phrase leap\nslide C6 C8 20\n' | tmp/main plan -
     songbird: line 2: phrase "leap" is impossible to fit: the followers need 85 ms for this slide
@@ -64,8 +90,12 @@ long for a track, past the last track or short of air, the whole song is refused
   The piston goes evenly through a pause, and no other path is tried. That's why
   `slide C8 C6 1680, pause 500, note C8 500` is refused: when the change ends, the piston is still
   too low to get back to C8 in the rest of the turn. With `pause 100` it rises sooner, and fits.
-- **The followers may change tracks at any angle,** and the piston may move meanwhile. The cams
-  won't suit a box that shifts only at one angle.
+- **With free changes, the followers may cross at any angle,** and the piston may move meanwhile.
+  For a box that shifts only at one angle, use `changes fixed`.
+- **Even the last turn ends with a fixed change.** So `note C7 1755` is refused with `changes fixed`,
+  though no track follows it.
+- **A pause never stretches for air.** A song that runs out is refused, even if a longer pause in its
+  range would have saved it. Raise that pause's first time.
 - **A slur may take at most half of a sound.** Where two sounds touch, the first gives up its last
   steps for the piston to reach the second. From C6 to C8 that's 85 ms, so `note C6 90, note C8 100`
   is refused, and `note C6 170, note C8 100` fits.
@@ -87,20 +117,30 @@ pitch. They cover runs that finish, and don't rule out a crash.
 **Proved,** of every song that's accepted:
 - No cam rises by more than `climb` or drops by more than `fall` in one degree, all the way round.
 - For the whole of each change, both valve cams are shut, and the two piston cams are at the same
-  height as each other. The piston may be moving.
+  height as each other. With free changes, the piston may be moving.
+- With fixed changes, each track plays one turn from 0 degrees, or what's left of the song. For the
+  last `shift` degrees of every cam, both ends included, the valve is shut and the piston is at the
+  height of the song's first pitch.
 - Every phrase keeps its place. As the stack turns, each note, slide, trill and pause, in each
-  repeat, starts and ends at the step nearest its written time. The valve is shut throughout a
-  pause, and open throughout a sound.
+  repeat, starts and ends at the step nearest its written time, plus what the pauses so far have
+  gained. The valve is shut throughout a pause, and open throughout a sound.
+- Only a pause with a range gains steps, never more than its range, and only with fixed changes.
+- With fixed changes, no other lengths that leave room for them would start or end any gesture sooner.
 - In a sound, the piston goes evenly between the heights for its written pitches, as many times as
   it's written to. Only a slur into the next sound cuts it short, by the fewest steps that will
   do, and never by more than half its steps.
-- The stack has no more tracks than the box does, and each is played for less than a turn.
+- The stack has no more tracks than the box does, and with free changes each is played for less than
+  a turn.
 
-src/faithful.stet defines playing a song as it's written, and `build` in src/bird.stet claims it.
+src/faithful.stet defines playing a song as it's written and leaving room for fixed changes, and
+`build` in src/bird.stet claims them.
 
 **Also proved:**
-- The search finds the fewest tracks, and never refuses a song that has a split that fits the box.
-  That's with the piston moving evenly through each pause. A song that needs another path is refused.
+- With free changes, the search finds the fewest tracks, and never refuses a song that has a split
+  that fits the box. That's with the piston moving evenly through each pause. A song that needs
+  another path is refused.
+- With fixed changes, no chirp is refused for being in the way, if any lengths of the pauses leave
+  room for all the changes.
 - Between steps too, the simulated piston and valve are within 1/200 of a unit of the cams' edges,
   and the simulation is always on a track that carries that moment of the song.
 - Each millisecond, the whistle's pitch moves to that of the piston's position, or up to 1.1% flat.
@@ -115,8 +155,11 @@ src/faithful.stet defines playing a song as it's written, and `build` in src/bir
 **Only tested:**
 - Reading the song, which includes turning a note's name into hertz.
 - That a refusal for pitch, steepness, length or air is needed, and that each refusal names the
-  right phrases. These are compared with a plain version, in src/plain.tests, on generated songs.
-- How far the valve opens, the piston's path through a pause, and where in a pause a change goes.
+  right phrases and times. These are compared with a plain version, in src/plain.tests and
+  src/plain_parking.tests, on generated songs.
+- How far the valve opens, the piston's path through a pause or to and from park, and where in a
+  pause a free change goes.
+- That `plan` lists just the pauses that stretched, with their times.
 - Turning the whistle's pitch into samples, and its loudness. They're compared with a floating-point
   version, and the pitch in the WAV file with the written slides and trills.
 - That `--out` never replaces the song, and is never left half written.
