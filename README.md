@@ -125,7 +125,8 @@ pitch. They cover runs that finish, and don't rule out a crash.
   repeat, starts and ends at the step nearest its written time, plus what the pauses so far have
   gained. The valve is shut throughout a pause, and open throughout a sound.
 - Only a pause with a range gains steps, never more than its range, and only with fixed changes.
-- With fixed changes, no other lengths that leave room for them would start or end any gesture sooner.
+- With fixed changes, no other lengths that leave room for them would start or end any gesture
+  sooner.
 - In a sound, the piston goes evenly between the heights for its written pitches, as many times as
   it's written to. Only a slur into the next sound cuts it short, by the fewest steps that will
   do, and never by more than half its steps.
