@@ -1,20 +1,20 @@
 # Notes
 
 ## Open questions
-- With fixed changes, a refusal has its chirp "as soon after as it could follow". Is that after the
-  time that the piston needs to leap to it, as well as the pause's shortest time? For now it is, but
-  it doesn't wait for a change, or for the piston to come from park. Only the message depends on it.
+- At the governor's speed, a song can run out of air that has enough at its own. The ticket doesn't
+  say what happens then. For now it's refused, by rule 5. Would you rather hear it, with the whistle
+  silent where the air fails?
 
 ## Rules that must always hold
 1. No cam rises more steeply than its follower can climb, or drops away faster than it can fall,
    anywhere round the wheel.
 2. Tracks change only while the air valve is shut, and the followers meet no ledge as they cross.
 3. Every phrase sounds when and as I wrote it, or I'm told that it's impossible to fit. It's later
-   only by what the pauses before it have gained.
+   only by what the pauses before it have gained. With `--governor`, those times follow the new speed.
 4. I never cut more tracks than the song needs, and a song that can be split isn't refused. That's
    with the piston going evenly through each pause, or by way of park at a fixed change, since no
    other path is tried.
-5. The bird never sings on air that it doesn't have.
+5. The bird never sings on air that it doesn't have, at any speed.
 6. What I hear is what the cams would play.
 7. A long enough rest always leaves the bellows full, and never overfull.
 8. Every sound keeps at least half its time for what I wrote, or I'm told that its phrase is
@@ -24,6 +24,8 @@
 10. Only a pause with a range stretches, and never beyond it. Every sound stays as I wrote it.
 11. If any lengths leave room for the changes, they're found, and no gesture comes later than it
     must.
+12. The governor changes no cam, and moves nothing to another degree or track.
+13. Without `--governor`, or with it equal to the song's `step`, the governor changes no answer.
 
 ## Other rules
 - Each gesture starts and ends at the step nearest its written time, counted from the start of the
@@ -72,6 +74,14 @@
 - With fixed changes, the second round names only the phrase where the first chirp starts that can't
   fit along with all those before it. If that chirp is too soon after a change for the piston to come
   from park, that's the change that it's in the way of.
+- That refusal has the chirp as soon after the one before as it could follow: after the pause's
+  shortest time, and the time that the piston needs to leap to it. It doesn't wait for a change, or
+  for the piston to come from park.
+- A song is judged at its own `step` first, so `--governor` never saves it or rewords its refusal.
+  Then its air is judged again at the governor's speed. That refusal has the usual words, with times
+  at the governor's speed.
+- The governor changes only how long a degree takes. The spring still lasts for `tracks` turns, and
+  the feeder, the breaths, the beak's lag and the whistle keep their own times.
 - A fixed change counts with the track that it leaves. The last track is shown up to the song's end.
 - `plan` lists each pause that gained time, and leaves that table out if none did.
 - A phrase that ends past even the largest box is named only for that. The phrases before it are
