@@ -507,3 +507,20 @@ test "plan has no third table if no pause gained time" with scenarios {
       """)
   })
 }
+
+test "plan gives the time that a pause gained in milliseconds, whatever the step" with scenarios {
+  step_ms = each(1, 4, 6, 20)
+  with_tool(() => {
+    // The second note has to wait for the second turn, so its pause grows from 40 steps to 160.
+    note = "note C7 {200 * step_ms}"
+    gestures = "{note}, pause {40 * step_ms} to 9000, {note}"
+    text = "changes fixed\nstep {step_ms}\nbellows 100\nphrase a\n{gestures}"
+    expect last_row(run_command("plan -", input: text).stdout)
+      == "5 {200 * step_ms} {360 * step_ms} {120 * step_ms}"
+  })
+}
+
+fn last_row(tables: Str) -> Text {
+  rows = tables.lines()
+  rows[rows.size - 1].words().list().join(" ")
+}
