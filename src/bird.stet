@@ -1,6 +1,6 @@
 // Takes a song all the way to its cams.
 import ./faithful { Timing, gestures_in }
-import ./machine { Machine }
+import ./machine { Machine, StepMs }
 import ./misfit { Misfit }
 import ./movement { Frame }
 import ./score { Place, Stretch }
@@ -10,7 +10,7 @@ import ./stack { Stack }
 import ./tape
 
 pub type Bird {
-  pub readonly machine: Machine,
+  pub readonly machine: Machine,  // Its step is the one that it's played at.
   pub readonly places: List<Place>,
   pub readonly stretches: List<Stretch>,
   pub readonly cams: Stack,
@@ -66,6 +66,22 @@ pub fn build(written: Song) -> Bird {
 
   misfit.refuse_if_any(built.breathless_phrases())
   built
+}
+
+// Turns the same cams at another speed. The feeder keeps its own pace, so the air may now run out,
+// whether they turn slower or faster.
+pub fn Bird.with_governor(self, step_ms: StepMs) -> Bird {
+  // Only the speed changes. The cams, and the steps of the phrases and the stretches, stay.
+  claim if succeeds {
+    identical(result, Bird { ..self, machine: Machine { ..@machine, step_ms } })
+  }
+
+  claim if step_ms == @machine.step_ms { succeeds and identical(result, self) }
+
+  if step_ms == @machine.step_ms { return self }
+  governed = Bird { ..self, machine: Machine { ..@machine, step_ms } }
+  misfit.refuse_if_any(governed.breathless_phrases())
+  governed
 }
 
 // Plays the song, and passes each frame along with the position of the phrase that it's in.

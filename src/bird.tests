@@ -208,3 +208,52 @@ test "the nightingale for fixed changes is the same song, and fits by stretching
   expect sounds_and_times(written) == sounds_and_times(song_in(nightingale))
   expect build(written).stretches.map(stretch => stretch.gain * 6) == [414, 270, 330]
 }
+
+fn misfits_with_governor(built: Bird, step_ms: StepMs) -> List<Misfit> {
+  _ = built.with_governor(step_ms) catch Impossible(impossible) { return impossible.misfits }
+  []
+}
+
+test "a song can run out of air at a slower speed, or at a faster one" {
+  long = build(song.parse("phrase a\nnote C7 1500"))
+  expect misfits_with_governor(long, 4).is_empty()
+  expect misfits_with_governor(long, 20) is [Misfit { reason: :out_of_air(_), .. }]
+
+  tight = build(song.parse("step 8\ntracks 2\nbellows 5\nphrase a\nnote C7 824"))
+  expect misfits_with_governor(tight, 8).is_empty()
+  expect misfits_with_governor(tight, 7) is [Misfit { reason: :out_of_air(638), .. }]
+}
+
+test "with a governor, a song is refused just where a plain version runs out of air" (seed: Int) {
+  written =
+    song.parse(if seed % 2 == 0 { samples.varied_text(seed) } else { samples.fixed_text(seed) })
+  built = build(written) catch Impossible(_) { return }
+  played = if written.machine.changes is :fixed {
+    plain_parking.stretched(written)
+  } else {
+    written
+  }
+
+  valve = unparked_tape(played).valve.heights
+  for step_ms in [1, 1 + seed.floor_mod(19), 20] {
+    expect misfits_with_governor(built, step_ms) == plain.short_of_air_at(step_ms, played, valve)
+  }
+}
+
+// What's under the followers at each degree.
+fn degrees_of(built: Bird) -> List<(Size, Size, Int, Int)> {
+  var degrees = List<(Size, Size, Int, Int)>()
+  built.play((phrase, frame) => {
+    expect not frame.is_out_of_air
+    if frame.ms % built.machine.step_ms == 0 {
+      degrees.push((phrase, frame.track, frame.piston, frame.valve))
+    }
+  })
+
+  degrees
+}
+
+test "a governor moves nothing to another degree or track" (seed: Int, step_ms: StepMs) {
+  built = build(song.parse(samples.crowded_text(seed)))
+  expect degrees_of(built.with_governor(step_ms)) == degrees_of(built)
+}

@@ -1,7 +1,7 @@
 // A slow, plain version of the box's rules, for tests to compare with. It says which songs have to
 // be refused, and so which have to be accepted. It's given the tape, but mustn't call any
 // of the code that decides on a refusal.
-import ./machine { Machine }
+import ./machine { Machine, StepMs }
 import ./misfit { Misfit, Reason }
 import ./samples
 import ./song { Phrase, Song, Sound }
@@ -220,8 +220,12 @@ fn pressure(air: Int, full: Int) -> Int { 39321 + 26215 * (air * 65536 / full) /
 
 // The phrases that run out of air, given the valve's height at each step.
 pub fn short_of_air(written: Song, valve: [u8]) -> List<Misfit> {
-  step_ms = written.machine.step_ms
-  supply = air_supply(valve, written.machine)
+  short_of_air_at(written.machine.step_ms, written, valve)
+}
+
+// The same, if the governor has the stack turn a degree in `step_ms`.
+pub fn short_of_air_at(step_ms: StepMs, written: Song, valve: [u8]) -> List<Misfit> {
+  supply = air_supply(valve, Machine { ..written.machine, step_ms })
   var found = List<Misfit>()
   for index, (start, end) in places(written) {
     late_ms = supply[start * step_ms..end * step_ms].find_where(air => air.is_short) else continue
