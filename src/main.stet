@@ -1,8 +1,9 @@
-// songbird COMMAND SONG [--out FILE]
+// songbird COMMAND SONG [--out FILE] [--governor MS]
 import cli
 import io
 import system
 import ./bird { Bird }
+import ./machine { StepMs }
 import ./misfit { Impossible }
 import ./recording
 import ./report
@@ -10,9 +11,10 @@ import ./song { BadLine }
 
 // Turns a written song into the cams of a clockwork singing bird. SONG may be - for standard input.
 data Options {
-  out: cli.File?,  // write to this file, in place of standard output
+  out: cli.File?,     // write to this file, in place of standard output
+  governor: StepMs?,  // in plan, motion and sing, turn the same cams a degree every MS
   command: Command,
-}
+} where governor is none or command is not :cams(_), "--governor is only for plan, motion and sing"
 
 type Command =
   | plan(song: cli.FileOrDash)    // show where each phrase and each track falls
@@ -20,7 +22,9 @@ type Command =
   | motion(song: cli.FileOrDash)  // list the movements of the beak, bellows and whistle, as CSV
   | sing(song: cli.FileOrDash)    // record the bird, as WAV
 
-Options is cli.Cli { out as "-o --out FILE", command as "COMMAND" }
+Options is cli.Cli {
+  out as "-o --out FILE", governor as "--governor MS", command as "COMMAND"
+}
 
 const exit_impossible: u8 = 1
 const exit_bad_input: u8 = 2
@@ -47,7 +51,8 @@ fn load(options: Options) -> Bird {
 
   reader = io.reader_or_stdin(file.path())
   text = reader.read_all().into_text() else fail Refusal.not_utf8
-  bird.build(song.parse(text))
+  built = bird.build(song.parse(text))
+  if options.governor is some(step_ms) { built.with_governor(step_ms) } else { built }
 }
 
 fn write(command: Command, built: Bird, add: fn([u8]) fails io.Error) {

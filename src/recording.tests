@@ -37,6 +37,18 @@ test "a slide is heard at its pitch all the way along" {
   }
 }
 
+test "with a governor, a slide has the same pitches at the same degrees" {
+  step_ms = each(2, 8)
+  built = bird.build(song.parse("phrase a\nslide 2093 3136 1000"))
+  sound = recorded(built.with_governor(step_ms))
+  for degree in 10..195 {
+    expect is_close(
+      hertz_at(sound, degree * step_ms),
+      hertz_between(2093, 3136, F64(degree) / 200.0),
+    )
+  }
+}
+
 test "a quick trill is heard at its pitch between the cam's steps, and on a later track" {
   text = "step 20\nphrase a\nnote C6 50, pause 7950, trill 2093 2637 960 6"
   sound = recorded(bird.build(song.parse(text)))
