@@ -78,6 +78,9 @@ pub fn Bird.with_governor(self, step_ms: StepMs) -> Bird {
 
   claim if step_ms == @machine.step_ms { succeeds and identical(result, self) }
 
+  // It isn't left to sing on air that it doesn't have.
+  claim if succeeds and step_ms != @machine.step_ms { result.breathless_phrases().is_empty() }
+
   if step_ms == @machine.step_ms { return self }
   governed = Bird { ..self, machine: Machine { ..@machine, step_ms } }
   misfit.refuse_if_any(governed.breathless_phrases())
