@@ -76,6 +76,17 @@ ends with a row for each pause that gained time:
 
 songs/nightingale-fixed.song is the nightingale for this box.
 
+## Hearing the same cams at another speed
+Once the brass is cut, the governor can still change how fast the stack turns. With `--governor MS`,
+from 1 to 20, `plan`, `motion` and `sing` turn it one degree every MS milliseconds. The cams are
+still those that are cut for the song's own `step`, so `cams` doesn't take the option.
+
+    tmp/main sing songs/nightingale.song --governor 8 --out tmp/slower.wav
+
+Times follow the new speed: with `step 5` and `--governor 6`, a phrase that ended at 500 ms ends at
+600. The pitches are the same, the spring still lasts for `tracks` turns, and nothing else speeds up
+or slows down. A song that's refused without the option is refused with it, in the same words.
+
 ## Limits that you may run into
 A phrase is never simplified to make it fit, and it moves only when a pause with a range stretches.
 If even one is too steep, out of range, too long for a track, in the way of a fixed change, past the
@@ -107,6 +118,9 @@ last track or short of air, the whole song is refused:
   but a long sound after it can still run out of air: with `bellows 8`,
   `note C7 900, pause 800, note C7 1450` is sung, and with `pause 5000` it's refused. More `tracks`
   give the box a longer spring.
+- **The air may run out at the governor's speed,** though it lasts at the song's own. The song is
+  then refused, with times at the governor's speed. The nightingale runs out from `--governor 15` up.
+  A faster speed can run out too, since the breaths then fall elsewhere.
 - **A last pause is cut like any other,** so `note C7 1500, pause 1000` takes a second track, which
   is blank. To save the brass, leave the pause out.
 
@@ -142,6 +156,8 @@ src/faithful.stet defines playing a song as it's written and leaving room for fi
   another path is refused.
 - With fixed changes, no chirp is refused for being in the way, if any lengths of the pauses leave
   room for all the changes.
+- Setting the governor changes only the speed. Every cam and track stays as it is, and every phrase
+  and stretched pause keeps its degrees. At the song's own `step`, it changes and refuses nothing.
 - Between steps too, the simulated piston and valve are within 1/200 of a unit of the cams' edges,
   and the simulation is always on a track that carries that moment of the song.
 - Each millisecond, the whistle's pitch moves to that of the piston's position, or up to 1.1% flat.
@@ -150,7 +166,8 @@ src/faithful.stet defines playing a song as it's written and leaving room for fi
   milliliters, and 700 ms more. How much sooner it happens is only tested.
 
 **Checked on every run:**
-- The whole song is simulated before anything is written, and is refused if the air runs out.
+- The whole song is simulated before anything is written, and is refused if the air runs out. With
+  `--governor`, it's simulated at both speeds.
 - A refusal names at least one phrase.
 
 **Only tested:**
@@ -161,6 +178,8 @@ src/faithful.stet defines playing a song as it's written and leaving room for fi
 - How far the valve opens, the piston's path through a pause or to and from park, and where in a
   pause a free change goes.
 - That `plan` lists just the pauses that stretched, with their times.
+- Reading `--governor`, and the times that are printed with it. The answers are compared with those
+  of the same song, written for that speed.
 - Turning the whistle's pitch into samples, and its loudness. They're compared with a floating-point
   version, and the pitch in the WAV file with the written slides and trills.
 - That `--out` never replaces the song, and is never left half written.
