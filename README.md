@@ -139,13 +139,17 @@ pitch. They cover runs that finish, and don't rule out a crash.
   repeat, starts and ends at the step nearest its written time, plus what the pauses so far have
   gained. The valve is shut throughout a pause, and open throughout a sound.
 - Only a pause with a range gains steps, never more than its range, and only with fixed changes.
-- With fixed changes, no other lengths that leave room for them would start or end any gesture
-  sooner.
+- No other lengths of the pauses would leave room for fixed changes and have any gesture start or
+  end sooner.
 - In a sound, the piston goes evenly between the heights for its written pitches, as many times as
   it's written to. Only a slur into the next sound cuts it short, by the fewest steps that will
   do, and never by more than half its steps.
 - The stack has no more tracks than the box does, and with free changes each is played for less than
   a turn.
+
+Here and below, the lengths that a pause may have are its first time, rounded, plus whole steps worth
+up to its range. That can fall short of its second time: with `step 5`, `pause 201 to 800` after
+`note C7 1000` reaches only 795 ms, so it may be refused where `pause 800` would fit.
 
 src/faithful.stet defines playing a song as it's written and leaving room for fixed changes, and
 `build` in src/bird.stet claims them.
@@ -158,12 +162,12 @@ src/faithful.stet defines playing a song as it's written and leaving room for fi
   room for all the changes.
 - Setting the governor changes only the speed. Every cam and track stays as it is, and every phrase
   and stretched pause keeps its degrees. At the song's own `step`, it changes and refuses nothing.
-- Between steps too, the simulated piston and valve are within 1/200 of a unit of the cams' edges,
-  and the simulation is always on a track that carries that moment of the song.
-- Each millisecond, the whistle's pitch moves to that of the piston's position, or up to 1.1% flat.
+- The simulated piston and valve follow the cams' edges to within 0.00005 mm, even between steps.
+  The simulation is always on a track that carries that moment of the song.
+- Given the piston's position, the whistle moves to the pitch for it, or up to 1.1% flat.
 - The bellows never give out more air than was pumped in, and never overfill.
-- A rest fills them right up, whatever came before it. That takes at most 100 ms for each of their
-  milliliters, and 700 ms more. How much sooner it happens is only tested.
+- A long enough rest fills them right up, whatever came before it. That takes at most 700 ms, plus
+  100 ms for each of their milliliters. How much sooner it happens is only tested.
 
 **Checked on every run:**
 - The whole song is simulated before anything is written, and is refused if the air runs out. With
@@ -180,8 +184,11 @@ src/faithful.stet defines playing a song as it's written and leaving room for fi
 - That `plan` lists just the pauses that stretched, with their times.
 - Reading `--governor`, and the times that are printed with it. The answers are compared with those
   of the same song, written for that speed.
+- That the simulation plays every millisecond in order, and that the recording gives each of them
+  to the whistle.
 - Turning the whistle's pitch into samples, and its loudness. They're compared with a floating-point
   version, and the pitch in the WAV file with the written slides and trills.
-- That `--out` never replaces the song, and is never left half written.
+- That `--out` is never left half written, and doesn't replace the song's file. A song that's piped
+  in isn't protected, so `cat my.song | tmp/main plan - --out my.song` overwrites it.
 - When the feeder starts a stroke, and how fast it pumps. The plain version checks each millisecond.
 - The spring, the beak and all that's printed. None of it has been compared with a real box.
