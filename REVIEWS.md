@@ -51,3 +51,44 @@ Each of these follows README.md or NOTES.md, but could hurt a maker.
   0 to 1680 ms "has no 50 ms pause to change in", though a shorter pause after it, of 100 ms, fits.
 - **A pause doesn't stretch for air.** With `changes fixed` and `bellows 5`,
   `note C7 700, pause 50 to 400, note C7 600` runs out at 1292 ms, and with `pause 400` it's sung.
+
+## 2027-01-09, at 7806abe
+I looked where the review above didn't, and found no new bug. Its two bugs are still there, since no
+code has changed.
+
+### What I tried
+- 83,000 random songs against a new model, of which about 35,000 were accepted, and a third were run
+  with `--governor`. It checked the fewest tracks, the total risk of the free changes, the earliest
+  stretches, the piston's path in every pause and to and from park, the valve's opening, and each
+  phrase's tracks, breaths and least air. It checked refusals word for word, but for want of a pause
+  only their phrases and times. Nothing differed. Its air and risk use the program's own formulas,
+  so it doesn't show that those suit a real box. It didn't model the beak.
+- 178,000 songs with a few words or numbers swapped for extreme ones. None panicked.
+- The WAV's pitch during slides at `--governor` 1 and 20, the fastest trill, silent songs, and the
+  rounding of every pitch from 1047 to 4186 Hz, which is within 10 cents.
+- The largest refusals: 1.8 million gestures, 500,000 bad phrases, and 170 stretches with no pause
+  among 880,000 phrases. Each took under a second, and under 300 MB.
+- Options repeated and out of order, closed and full streams, a terminal, a song that arrives in
+  pieces, very long file names, and names that aren't UTF-8. `--out` to `>(…)`, to `/dev/stdout` in
+  the middle of a log, and to other spellings of the song's path.
+- Wide and joined characters in names, odd spaces, and line ends other than LF and CR LF.
+
+### For the owner to decide
+None of these is plainly wrong, but each could mislead a maker.
+- **A refusal can name only a phrase that a track could hold.** Here `b` is told that "no track can
+  hold all of 1740 to 3420 ms", and `a` isn't named:
+
+      printf 'phrase a\nnote C8 1650, pause 90\nphrase b\nnote C6 1680\n' | tmp/main plan -
+
+  The song is rightly refused. But with `note C8 1600, pause 140` in `a`, track 2 holds `b`, unchanged
+  and at those very times. The message suggests breaking up `b`, when a shorter note in `a` would do.
+- **More tracks can get a song refused for air.** With `bellows 7`,
+  `note C7 400, pause 100, note C7 1500` is sung with `tracks 8` or `tracks 256`, with 1% of its air
+  or less to spare. With `tracks 9` or `tracks 16` it runs out. README.md offers more tracks as a
+  cure, and doesn't say that they can do harm.
+- **A fast trill can limp on every shake.** README.md and NOTES.md say that a trill goes up and down
+  in equal times. `trill C7 C#7 300 20` has three steps for each shake, so all 20 go up in 5 ms and
+  down in 10. That comes of rounding to steps, but nothing warns of it.
+- **A lone CR can hide a gesture.** `printf 'phrase a\n# call\rnote C7 100\nnote E7 200\n'` is taken
+  as a song of 200 ms, with exit 0, since the C7 is read as part of the comment. An editor may show
+  it on a line of its own. It takes mixed line ends: a song with only CRs is refused.
