@@ -703,3 +703,29 @@ test "with a governor, the recording still runs 41 ms past the song" with scenar
     expect wav.size == 44 + 2441 * 96 and wav.le32(40) == u32(wav.size - 44)
   })
 }
+
+test "a lone CR ends a comment or a phrase's name" with scenarios {
+  with_tool(() => {
+    text = "phrase a\n# call\rnote C7 100\nphrase b\rnote E7 200\r\npause 100\r"
+    expect run_command("plan -", input: text) == CommandResult {
+      stdout: """
+        The song takes 400 ms, and uses 1 of 8 tracks.
+
+        phrase  from ms  to ms  tracks  chirps  breaths  least air
+        a             0    100       1       1        0        86%
+        b           100    400       1       0        1        75%
+
+        track  from ms  to ms  degrees used
+        1            0    400            80
+
+        """,
+    }
+  })
+}
+
+test "each kind of line end counts once in a line's number" with scenarios {
+  with_tool(() => {
+    expect run_command("plan -", input: "phrase a\rnote C7 100\r\n\rnote E7 200\nnoot G7 50\r")
+      == bad_input(`line 5: expected note, slide, trill or pause, but found "noot"`)
+  })
+}
