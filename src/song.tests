@@ -111,3 +111,47 @@ test "each mistake in a range names its line" {
   expect complaint("{start}pause 5 to{each("", " 6 7")}") == `3: expected "pause MS to MS"`
   expect complaint("{start}note C7 5 to 9") == `3: expected "note PITCH MS"`
 }
+
+table LineEnd | text: Str {
+  lf          | "\n"
+  cr_lf       | "\r\n"
+  cr          | "\r"
+}
+
+table SampleLine | text: Str {
+  empty          | ""
+  comment        | "# call"
+  named          | "phrase b"
+  sung           | "2x note C7 100, pause 50"
+  annotated      | "note F#7 100 # high"
+  mistaken       | "noot G7 50"
+}
+
+fn reading_of(text: Str) -> (Song?, BadLine?) {
+  song = parse(text) catch bad { return (none, bad) }
+  (song, none)
+}
+
+test "a song is read alike, to its line numbers, whichever line ends it's saved with" (
+  lines: List<(SampleLine, LineEnd)>,
+  last: SampleLine,
+) {
+  var mixed = "phrase a\n", with_lf = "phrase a\n"
+  for (line, end) in lines {
+    // With nothing between them, a CR and an LF are one line end.
+    if not (line is :empty and end is :lf and mixed.ends_with("\r")) {
+      with_lf.add("{line.text}\n")
+    }
+
+    mixed.add("{line.text}{end.text}")
+  }
+
+  expect reading_of(mixed + last.text) == reading_of(with_lf + last.text)
+}
+
+test "a line ends at LF and CR, and at no other control character or separator" {
+  code = each(List.filled_by(0xa1, i => i) + [0x2028, 0x2029])
+  between = Char.of(u32(code)) else panic("it's a character")
+  lines = parse("phrase a\n# call{between}note C7 100\npause 5").phrases[0].lines
+  expect lines.map(line => line.number) == if between is '\n' | '\r' { [3, 4] } else { [3] }
+}
