@@ -26,6 +26,7 @@
     must.
 12. The governor changes no cam, and moves nothing to another degree or track.
 13. Without `--governor`, or with it equal to the song's `step`, the governor changes no answer.
+14. A song gives the same answers, whichever line ends it's saved with.
 
 ## Other rules
 - Each gesture starts and ends at the step nearest its written time, counted from the start of the

@@ -30,6 +30,7 @@ line, and with 3 if the output can't be written. The longest song, half an hour,
       6x slide C8 F7 30, pause 40     # the whole line, six times
 
 A pitch is a note such as `F#7` or `Bb6`, or a number of hertz. The whistle plays from C6 to C8.
+A line ends at LF, at CR LF or at a lone CR, and a file may mix them.
 
 | Setting | Default | Range | Meaning |
 |-|-|-|-|
@@ -175,7 +176,7 @@ src/faithful.stet defines playing a song as it's written and leaving room for fi
 - A refusal names at least one phrase.
 
 **Only tested:**
-- Reading the song, which includes turning a note's name into hertz.
+- Reading the song, which includes its line ends, and turning a note's name into hertz.
 - That a refusal for pitch, steepness, length or air is needed, and that each refusal names the
   right phrases and times. These are compared with a plain version, in src/plain.tests and
   src/plain_parking.tests, on generated songs.

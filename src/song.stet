@@ -90,7 +90,10 @@ table Setting | low: Int               | high: Int {
 
 pub fn parse(text: Str) -> Song {
   var song = Song { machine: Machine {}, phrases: [] }, given = List<Text>()
-  for index, line in text.trim_prefix("\u{feff}").lines() {
+
+  // A lone CR ends a line too, which `lines` doesn't know.
+  with_lf = text.trim_prefix("\u{feff}").replace("\r\n", "\n").replace("\r", "\n")
+  for index, line in with_lf.lines() {
     number = index + 1
     song.add_line(number, without_comment(line), edit given) catch mistake {
       fail BadLine { number, mistake }
