@@ -729,3 +729,51 @@ test "each kind of line end counts once in a line's number" with scenarios {
       == bad_input(`line 5: expected note, slide, trill or pause, but found "noot"`)
   })
 }
+
+test "a pause can last its second time, though its first was rounded down" with scenarios {
+  with_tool(() => {
+    text = "changes fixed\nphrase a\nnote C7 1000, pause 201 to 800, note C7 1000\n"
+    expect run_command("plan -", input: text) == CommandResult {
+      stdout: """
+        The song takes 2800 ms, and uses 2 of 8 tracks.
+
+        phrase  from ms  to ms  tracks  chirps  breaths  least air
+        a             0   2800     1-2       2        9        49%
+
+        track  from ms  to ms  degrees used
+        1            0   1800           360
+        2         1800   2800           200
+
+        line  from ms  to ms  added ms
+        3        1000   1800       600
+
+        """,
+    }
+  })
+}
+
+test "a pause can last its second time for a leap, but that time isn't rounded up" with scenarios {
+  with_tool(() => {
+    text = "changes fixed\nphrase a\nnote C6 100, pause 21 to 85, note C8 100\n"
+    expect run_command("plan -", input: text) == CommandResult {
+      stdout: """
+        The song takes 285 ms, and uses 1 of 8 tracks.
+
+        phrase  from ms  to ms  tracks  chirps  breaths  least air
+        a             0    285       1       2        1        87%
+
+        track  from ms  to ms  degrees used
+        1            0    285            57
+
+        line  from ms  to ms  added ms
+        3         100    185        65
+
+        """,
+    }
+
+    expect refusal_of(text.replace("85", "84")) == """
+      songbird: line 3: phrase "a" is impossible to fit: the followers need 85 ms for this pause
+
+      """
+  })
+}
