@@ -37,6 +37,25 @@ pub spec fn most_gain(gesture: Gesture, box: Machine) -> Int {
   if box.changes is :fixed and gesture.sound is :pause { gesture.spare_ms / box.step_ms } else { 0 }
 }
 
+// The steps from a gesture's rounded start to its rounded end, before it gains any.
+pub spec fn rounded_steps(gestures: [Gesture], at: Int, step_ms: StepMs) -> Int {
+  if at < 0 or at >= gestures.size { return 0 }
+  steps_taken(gestures[..at + 1], step_ms) - steps_taken(gestures[..at], step_ms)
+}
+
+// Each pause may have any length in its range that's a whole number of steps, however it's rounded.
+pub proof fn whole_lengths_are_allowed(timing: Timing, gestures: [Gesture], box: Machine) {
+  require box.changes is :fixed, timing.steps.size == gestures.size + 1, timing.step(0) == 0
+  require every at, gesture in gestures {
+    steps = timing.step(at + 1) - timing.step(at)
+    steps == rounded_steps(gestures, at, box.step_ms)
+      or (gesture.sound is :pause
+        and gesture.ms <= steps * box.step_ms <= gesture.ms + gesture.spare_ms)
+  }
+
+  claim is_timing_of(timing, gestures, box)
+}
+
 // With free changes, every gesture starts and ends at the step nearest its written time.
 pub proof fn free_changes_delay_nothing(
   timing: Timing,

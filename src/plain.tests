@@ -4,12 +4,12 @@
 import ./machine { Machine, StepMs }
 import ./misfit { Misfit, Reason }
 import ./samples
-import ./song { Phrase, Song, Sound }
+import ./song { Gesture, Phrase, Song, Sound }
 import ./tape { Tape }
 
 pub fn nearest_step(ms: Int, box: Machine) -> Int { (2 * ms + box.step_ms) / (2 * box.step_ms) }
 
-fn length_ms(phrase: Phrase) -> Int {
+pub fn length_ms(phrase: Phrase) -> Int {
   phrase.lines.sum(line => line.times * line.gestures.sum(gesture => gesture.ms))
 }
 
@@ -25,6 +25,19 @@ pub fn places(written: Song) -> List<(Size, Size)> {
   found
 }
 
+// A gesture that starts at this written time gains a step for as long as its gain is within the
+// width of its range, or its whole length is within its second time.
+pub fn most_gain(gesture: Gesture, start_ms: Int, box: Machine) -> Int {
+  steps = nearest_step(start_ms + gesture.ms, box) - nearest_step(start_ms, box)
+  var gain = 0
+  while (gain + 1) * box.step_ms <= gesture.spare_ms
+      or (steps + gain + 1) * box.step_ms <= gesture.ms + gesture.spare_ms {
+    gain += 1
+  }
+
+  gain
+}
+
 // One playing of a gesture, with the steps at which it starts and ends, and those that it may gain.
 pub data Timed { phrase: Text, line_number: Int, sound: Sound, start: Int, end: Int, spare: Int }
 
@@ -36,9 +49,9 @@ pub fn timetable(written: Song) -> List<Timed> {
       for turn in 0..line.times * line.gestures.size {
         gesture = line.gestures[turn % line.gestures.size]
         start = nearest_step(ms, written.machine)
+        spare = most_gain(gesture, ms, written.machine)
         ms += gesture.ms
         end = nearest_step(ms, written.machine)
-        spare = gesture.spare_ms / written.machine.step_ms
         if gesture.sound == :pause and all.size > 0 and all[all.size - 1].sound == :pause {
           all[all.size - 1].end = end
           all[all.size - 1].spare += spare

@@ -168,6 +168,7 @@ pub fn stretched(written: Song) -> Song {
   }
 
   var song = written_out(written), left = 0, is_in_silence = false
+  var start_ms = written.phrases.sum(plain.length_ms)
   for phrase in reverse 0..song.phrases.size {
     for line in reverse 0..song.phrases[phrase].lines.size {
       edit gesture = song.phrases[phrase].lines[line].gestures[0]
@@ -176,7 +177,8 @@ pub fn stretched(written: Song) -> Song {
       }
 
       is_in_silence = gesture.sound == :pause
-      gain = min(left, gesture.spare_ms / step_ms)
+      start_ms -= gesture.ms
+      gain = min(left, plain.most_gain(gesture, start_ms, written.machine))
       gesture = Gesture { sound: gesture.sound, ms: gesture.ms + gain * step_ms }
       left -= gain
     }

@@ -146,6 +146,19 @@ test "a pause gains whole steps, and never more than its range" {
     == [(4, :no_room(1100, 2100, 1750))]
 }
 
+// This doesn't rest on the plain version. Only a pause of just 160 steps lets the last note fit.
+test "a range that holds the one length that fits is never refused" (
+  step_ms: StepMs,
+  early_ms: u8,
+  late_ms: u8,
+  lead: u8,
+) {
+  lead_ms = 200 * step_ms - step_ms / 2 + Int(lead) % step_ms  // It rounds to 200 steps.
+  range = "{max(1, 160 * step_ms - Int(early_ms))} to {160 * step_ms + Int(late_ms) % step_ms}"
+  text = "step {step_ms}\nphrase a\nnote C7 {lead_ms}, pause {range}, note C7 {350 * step_ms}"
+  expect score_of("changes fixed\n{text}").steps() == 710
+}
+
 test "where pauses touch, the later stretches first" {
   pauses = "phrase b\npause 100 to 900\nphrase c\npause 100\nphrase d\npause 100 to 300"
   expect ends_of("phrase a\nnote C7 1000\n{pauses}\nphrase e\nnote C7 1000")
