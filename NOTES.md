@@ -27,6 +27,7 @@
 12. The governor changes no cam, and moves nothing to another degree or track.
 13. Without `--governor`, or with it equal to the song's `step`, the governor changes no answer.
 14. A song gives the same answers, whichever line ends it's saved with.
+15. Every length in a pause's range that's a whole number of steps is tried.
 
 ## Other rules
 - Each gesture starts and ends at the step nearest its written time, counted from the start of the
@@ -49,8 +50,9 @@
 - In a silence with fixed changes in it, the piston goes evenly to park, arriving as the first
   begins. It stays until the last ends, and goes evenly to the next pitch. After the last sound it
   parks in the same way, even if the song ends first.
-- `pause 300 to 900` is timed and rounded as `pause 300`, and may gain whole steps worth up to
-  600 ms. Each repeat stretches separately. Where pauses touch, the later stretches first. Air and
+- `pause 300 to 900` is timed and rounded as `pause 300`. It may gain whole steps worth up to 600 ms
+  or, if that's more, enough to last 900 ms rounded down to whole steps. Later gestures keep their
+  rounding. Each repeat stretches separately. Where pauses touch, the later stretches first. Air and
   the number of tracks play no part in the choice.
 - A pause also stretches to give the piston time for a leap, or to get its one step, even if it's
   the song's first or last.

@@ -67,10 +67,12 @@ come from park and to get back. To make room, give some pauses a range:
     phrase answer
       slide C8 C7 800
 
-Such a pause gains whole steps, and all that follows moves later by as much. Each repeat stretches
-separately. Of the lengths that fit, songbird uses those that let every gesture start earliest, so
-where pauses touch, the later stretches first. All four commands use the stretched times, and `plan`
-ends with a row for each pause that gained time:
+Such a pause is timed and rounded as its first time. It then gains whole steps, and all that follows
+moves later by as much. It may gain the difference between its two times or, if that's more, enough
+to last its second time, each rounded down to whole steps. Each repeat stretches separately. Of the
+lengths that fit, songbird uses those that let every gesture start earliest, so where pauses touch,
+the later stretches first. All four commands use the stretched times, and `plan` ends with a row for
+each pause that gained time:
 
     line  from ms  to ms  added ms
     4        1000   1830       630
@@ -106,6 +108,9 @@ last track or short of air, the whole song is refused:
   For a box that shifts only at one angle, use `changes fixed`.
 - **Even the last turn ends with a fixed change.** So `note C7 1755` is refused with `changes fixed`,
   though no track follows it.
+- **Gestures keep their rounding when a pause stretches,** so a sound may be a step longer or shorter
+  than it would be after a plain pause. With `changes fixed`, `note C7 1000, pause 800, note C7 1752`
+  fits. With `pause 201 to 800`, the last note rounds to 1755 ms, and is refused.
 - **A pause never stretches for air.** A song that runs out is refused, even if a longer pause in its
   range would have saved it. Raise that pause's first time.
 - **A slur may take at most half of a sound.** Where two sounds touch, the first gives up its last
@@ -139,7 +144,8 @@ pitch. They cover runs that finish, and don't rule out a crash.
 - Every phrase keeps its place. As the stack turns, each note, slide, trill and pause, in each
   repeat, starts and ends at the step nearest its written time, plus what the pauses so far have
   gained. The valve is shut throughout a pause, and open throughout a sound.
-- Only a pause with a range gains steps, never more than its range, and only with fixed changes.
+- Only a pause with a range gains steps, and only with fixed changes. It passes its second time only
+  by rounding, which is less than a step.
 - No other lengths of the pauses would leave room for fixed changes and have any gesture start or
   end sooner.
 - In a sound, the piston goes evenly between the heights for its written pitches, as many times as
@@ -148,9 +154,8 @@ pitch. They cover runs that finish, and don't rule out a crash.
 - The stack has no more tracks than the box does, and with free changes each is played for less than
   a turn.
 
-Here and below, the lengths that a pause may have are its first time, rounded, plus whole steps worth
-up to its range. That can fall short of its second time: with `step 5`, `pause 201 to 800` after
-`note C7 1000` reaches only 795 ms, so it may be refused where `pause 800` would fit.
+Here and below, the lengths that a pause may have are its first time, rounded, plus what it may gain.
+They're proved to include every length in its range that's a whole number of steps.
 
 src/faithful.stet defines playing a song as it's written and leaving room for fixed changes, and
 `build` in src/bird.stet claims them.

@@ -16,7 +16,7 @@ pub spec fn is_timing_of(timing: Timing, gestures: [Gesture], box: Machine) -> B
   timing.steps.size == gestures.size + 1 and timing.step(0) == 0 and every at, gesture in gestures {
     0
       <= delay(timing, gestures, at + 1, box) - delay(timing, gestures, at, box)
-      <= most_gain(gesture, box)
+      <= most_gain(gesture, rounded_steps(gestures, at, box.step_ms), box)
   }
 }
 
@@ -28,13 +28,15 @@ pub spec fn delay(timing: Timing, gestures: [Gesture], at: Int, box: Machine) ->
   }
 }
 
-// With fixed changes, a pause may gain whole steps worth up to its range.
-pub spec fn most_gain(gesture: Gesture, box: Machine) -> Int {
+// With fixed changes, a pause that's been rounded to so many steps may gain whole steps worth up to
+// its range or, if that's more, enough to last its second time rounded down.
+pub spec fn most_gain(gesture: Gesture, steps: Int, box: Machine) -> Int {
   opaque
 
   claim result >= 0
 
-  if box.changes is :fixed and gesture.sound is :pause { gesture.spare_ms / box.step_ms } else { 0 }
+  if box.changes is :free or gesture.sound is not :pause { return 0 }
+  max(gesture.spare_ms / box.step_ms, (gesture.ms + gesture.spare_ms) / box.step_ms - steps)
 }
 
 // The steps from a gesture's rounded start to its rounded end, before it gains any.
@@ -54,6 +56,15 @@ pub proof fn whole_lengths_are_allowed(timing: Timing, gestures: [Gesture], box:
   }
 
   claim is_timing_of(timing, gestures, box)
+}
+
+// A pause with no range gains nothing, and none passes its second time by as much as a step.
+pub proof fn pauses_keep_to_ranges(timing: Timing, gestures: [Gesture], box: Machine, at: Int) {
+  require is_timing_of(timing, gestures, box), 0 <= at < gestures.size
+
+  (gesture, steps) = (gestures[at], timing.step(at + 1) - timing.step(at))
+  claim if gesture.spare_ms == 0 { steps == rounded_steps(gestures, at, box.step_ms) }
+  claim (steps - 1) * box.step_ms < gesture.ms + gesture.spare_ms
 }
 
 // With free changes, every gesture starts and ends at the step nearest its written time.

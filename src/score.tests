@@ -139,11 +139,24 @@ fn ends_of(text: Str) -> List<Int> {
   score_of("changes fixed\n{text}").places.map(place => place.end * 5)
 }
 
-test "a pause gains whole steps, and never more than its range" {
-  text = "phrase a\nnote C7 1000, pause 102 to MOST\nphrase b\nnote C7 1000"
-  expect ends_of(text.replace("MOST", "802")) == [1800, 2800]
-  expect misfits_in("changes fixed\n{text.replace("MOST", "801")}")
-    == [(4, :no_room(1100, 2100, 1750))]
+test "a pause gains whole steps, up to its second time or its range's width, and no more" {
+  (least, most, start) = each((102, 800, 1100), (103, 798, 1105))
+  text = "phrase a\nnote C7 1000, pause {least} to MOST\nphrase b\nnote C7 1000"
+  expect ends_of(text.replace("MOST", "{most}")) == [1800, 2800]
+  expect misfits_in("changes fixed\n{text.replace("MOST", "{most - 1}")}")
+    == [(4, :no_room(start, start + 1000, 1750))]
+}
+
+test "a later pause that can reach its second time spares an earlier one" {
+  text = "phrase a\nnote C7 500, pause 100 to 400\nphrase b\nnote C7 500, pause 101 to 700"
+  expect ends_of("{text}\nphrase c\nnote C7 1000") == [600, 1800, 2800]
+}
+
+test "a sound keeps its rounding, so it may be a step longer than after a plain pause" {
+  text = "phrase a\nnote C7 1000, pause TIME, note C7 1752"
+  expect ends_of(text.replace("TIME", "800")) == [3550]
+  expect misfits_in("changes fixed\n{text.replace("TIME", "201 to 800")}")
+    == [(2, :no_room(1200, 2955, 1750))]
 }
 
 // This doesn't rest on the plain version. Only a pause of just 160 steps lets the last note fit.

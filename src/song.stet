@@ -11,7 +11,7 @@ pub type Sound =
   | slide(from: Hertz, to: Hertz)
   | trill(from: Hertz, to: Hertz, shakes: Count)
 
-// A pause with a range may last up to `spare_ms` longer.
+// A pause with a range has a second time that's `spare_ms` above its first.
 pub data Gesture { sound: Sound, ms: Count, spare_ms: Spare = 0 }
 pub data Line { number: Int, times: Count, gestures: List<Gesture> }
 pub data Phrase { name: Text, line_number: Int, lines: List<Line> }

@@ -64,10 +64,11 @@ fn Timeline.add(edit self, phrase: Size, line_number: Int, gesture: Gesture) {
   start = @end()
   @ms += gesture.ms
   is_joined = gesture.sound is :pause and @entries.last()?.sound == :pause
+  step = (@ms + @box.step_ms / 2) / @box.step_ms
   end = Mark {
     entries: @entries.size + Int(not is_joined),
-    step: (@ms + @box.step_ms / 2) / @box.step_ms,
-    spare: start.spare + spare_steps(gesture, @box),
+    step,
+    spare: start.spare + spare_steps(gesture, step - start.step, @box),
   }
 
   if is_joined {
@@ -89,11 +90,13 @@ fn Timeline.add(edit self, phrase: Size, line_number: Int, gesture: Gesture) {
   proof marks_grow(old @marks, before, end, gesture, @box)
 }
 
-// Only a pause stretches, and only to make room for fixed changes.
-fn spare_steps(gesture: Gesture, box: Machine) -> Int {
-  claim result == most_gain(gesture, box)
+// Only a pause stretches, and only to make room for fixed changes. If rounding has left it `steps`
+// that fall short of its first time, its range's width may not be enough to reach its second.
+fn spare_steps(gesture: Gesture, steps: Size, box: Machine) -> Int {
+  claim result == most_gain(gesture, steps, box)
 
-  if gesture.sound is :pause and box.changes is :fixed { gesture.spare_ms / box.step_ms } else { 0 }
+  if gesture.sound is not :pause or box.changes is :free { return 0 }
+  max(gesture.spare_ms / box.step_ms, (gesture.ms + gesture.spare_ms) / box.step_ms - steps)
 }
 
 fn Timeline.add_line(edit self, phrase: Size, line: Line) {
@@ -172,7 +175,7 @@ spec fn joins(gestures: [Gesture], at: Int) -> Bool {
 spec fn is_next_mark(start: Mark, end: Mark, gestures: [Gesture], at: Int, box: Machine) -> Bool {
   0 <= at < gestures.size
     and start.step <= end.step == steps_taken(gestures[..at + 1], box.step_ms)
-    and end.spare == start.spare + most_gain(gestures[at], box)
+    and end.spare == start.spare + most_gain(gestures[at], end.step - start.step, box)
     and end.entries == start.entries + if joins(gestures, at) { 0 } else { 1 }
 }
 

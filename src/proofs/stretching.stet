@@ -118,7 +118,7 @@ spec fn is_timed(timeline: Timeline, times: [Size], at: Int) -> Bool {
   gain = faithful.delay(timing, gestures, at + 1, box) - faithful.delay(timing, gestures, at, box)
   0 < count <= timeline.entries.size
     and count < times.size
-    and 0 <= gain <= most_gain(gestures[at], box)
+    and 0 <= gain <= most_gain(gestures[at], faithful.rounded_steps(gestures, at, box.step_ms), box)
     and timeline.entries[count - 1].sound == gestures[at].sound
     and times[count - 1] <= timing.step(at)
     and timing.step(at + 1) <= times[count]
