@@ -777,3 +777,20 @@ test "a pause can last its second time for a leap, but that time isn't rounded u
       """
   })
 }
+
+test "a stretch that would fit a track alone is told so" with scenarios {
+  with_tool(() => {
+    expect refusal_of("phrase a\nslide C8 C6 1680, pause 500, note C8 500\n") == """
+      songbird: line 1: phrase "a" is impossible to fit: 0 to 1680 ms would fit a track alone, but not with the pauses and pitches on either side
+
+      """
+    expect refusal_of("phrase a\nnote C8 1650, pause 90\nphrase b\nnote C6 1680\n") == """
+      songbird: line 3: phrase "b" is impossible to fit: 1740 to 3420 ms would fit a track alone, but not with the pauses and pitches on either side
+
+      """
+    expect refusal_of("phrase a\nslide C8 C6 1720, pause 500, note C8 500\n") == """
+      songbird: line 1: phrase "a" is impossible to fit: no track can hold all of 0 to 1720 ms, which has no 50 ms pause to change in
+
+      """
+  })
+}
