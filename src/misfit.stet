@@ -7,6 +7,7 @@ pub type Reason =
   | too_brief(gesture: Text, needed_ms: Int)
   | past_largest_box
   | no_pause(from_ms: Int, to_ms: Int, shift_ms: Int)
+  | hemmed_in(from_ms: Int, to_ms: Int)
   | no_room(from_ms: Int, to_ms: Int, change_ms: Int)
   | out_of_tracks(needed: Int, available: Int)
   | out_of_air(at_ms: Int)
@@ -23,6 +24,7 @@ pub fn Reason.message(self) -> Text {
     :too_brief(gesture, needed_ms) => "the followers need {needed_ms} ms for this {gesture}"
     :past_largest_box => "it would end after the last of even {machine.max_tracks} tracks"
     :no_pause(from_ms, to_ms, shift_ms) => "no track can hold all of {from_ms} to {to_ms} ms, which has no {shift_ms} ms pause to change in"
+    :hemmed_in(from_ms, to_ms) => "{from_ms} to {to_ms} ms would fit a track alone, but not with the pauses and pitches on either side"
     :no_room(from_ms, to_ms, change_ms) =>
       "its chirp from {from_ms} to {to_ms} ms leaves no room for the track change at {change_ms} ms"
     :out_of_tracks(needed, available) =>

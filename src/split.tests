@@ -77,13 +77,22 @@ fn unbroken_stretches(written: Song) -> List<(Int, Int)> {
   stretches
 }
 
+// A stretch fits a track alone if that leaves the piston time to get back to its first pitch.
+fn reason_for(written: Song, start: Int, end: Int) -> Reason {
+  box = written.machine
+  inside = plain.timetable(written).filter(timed => start <= timed.start and timed.end <= end)
+  pitches = inside.flat_map(timed => plain.pitches(timed.sound))
+  way_back = max(1, plain.steps_between(pitches[pitches.size - 1], pitches[0], box))
+  if end - start + way_back <= 360 { return :hemmed_in(start * box.step_ms, end * box.step_ms) }
+  :no_pause(start * box.step_ms, end * box.step_ms, box.shift_steps * box.step_ms)
+}
+
 // Once a stretch has stopped the song, a later one may or may not fit, by how the first is mended.
 // It's sure not to if it takes a whole turn.
 fn expect_stretches_named(written: Song, stopped_at: Int, found: [(Text, Reason)]) {
-  step_ms = written.machine.step_ms
   var expected = List<(Text, Reason)>()
   for (start, end) in unbroken_stretches(written).filter(((_, end)) => end > stopped_at) {
-    reason = Reason.no_pause(start * step_ms, end * step_ms, written.machine.shift_steps * step_ms)
+    reason = reason_for(written, start, end)
     if expected.is_empty() or end - start >= 360 or found.any(((_, given)) => given == reason) {
       for index, place in plain.places(written) {
         if place.0 < end and start < place.1 {
@@ -130,6 +139,25 @@ test "it finds the fewest tracks, and refuses only what has no split" (
 
 test "the same, for varied songs in small boxes" (seed: Int) {
   expect_plain_verdict(samples.varied_text(seed))
+}
+
+type Pitch = Int where 1047 <= it <= 4186
+type NearlyATurn = Int where 330 <= it <= 360
+
+// This doesn't rest on the plain version. The box itself says whether a track holds the call alone.
+test "no track is said to be too small for a call that it holds, nor large enough if it doesn't" (
+  from: Pitch,
+  to: Pitch,
+  steps: NearlyATurn,
+  shift: ShiftSteps,
+) {
+  (box, call) = ("step 1\nshift {shift}\n", "phrase call\nslide {from} {to} {steps}\n")
+  fits_alone = misfits_in("{box}{call}").is_empty()
+  before = "phrase before\nnote C6 100, pause {shift + 17}\n"
+  for (phrase, reason) in misfits_in("{box}{before}{call}phrase after\npause 99, note C8 100") {
+    expect phrase == "call"
+    expect if fits_alone { reason is :hemmed_in(_, _) } else { reason is :no_pause(_, _, _) }
+  }
 }
 
 // The steps from a change to the nearer end of its pause. A whole turn is as good as any more.
