@@ -103,7 +103,9 @@ last track or short of air, the whole song is refused:
 - **A track also needs room for the piston's way back** to where it began, since a cam is a wheel.
   The piston goes evenly through a pause, and no other path is tried. That's why
   `slide C8 C6 1680, pause 500, note C8 500` is refused: when the change ends, the piston is still
-  too low to get back to C8 in the rest of the turn. With `pause 100` it rises sooner, and fits.
+  too low to get back to C8 in the rest of the turn. With `pause 100` it rises sooner, and fits. So
+  the refusal says that the slide "would fit a track alone, but not with the pauses and pitches on
+  either side".
 - **With free changes, the followers may cross at any angle,** and the piston may move meanwhile.
   For a box that shifts only at one angle, use `changes fixed`.
 - **Even the last turn ends with a fixed change.** So `note C7 1755` is refused with `changes fixed`,
@@ -183,7 +185,7 @@ src/faithful.stet defines playing a song as it's written and leaving room for fi
 **Only tested:**
 - Reading the song, which includes its line ends, and turning a note's name into hertz.
 - That a refusal for pitch, steepness, length or air is needed, and that each refusal names the
-  right phrases and times. These are compared with a plain version, in src/plain.tests and
+  right phrases, times and reason. These are compared with a plain version, in src/plain.tests and
   src/plain_parking.tests, on generated songs.
 - How far the valve opens, the piston's path through a pause or to and from park, and where in a
   pause a free change goes.

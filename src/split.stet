@@ -75,11 +75,12 @@ fn Search.unbroken_phrases(edit self, places: [Place], box: Machine) -> List<Mis
   var misfits = List<Misfit>()
   while @reach < @strips.steps() {
     stretch = @skip_unbroken_stretch()
-    reason = misfit.Reason.no_pause(
-      stretch.start * box.step_ms,
-      stretch.end * box.step_ms,
-      box.shift_steps * box.step_ms,
-    )
+    (from_ms, to_ms) = (stretch.start * box.step_ms, stretch.end * box.step_ms)
+    reason: misfit.Reason = if @strips.fits_one_turn(stretch) {
+      :hemmed_in(from_ms, to_ms)
+    } else {
+      :no_pause(from_ms, to_ms, box.shift_steps * box.step_ms)
+    }
 
     for place in places {
       if place.start < stretch.end and stretch.start < place.end {
