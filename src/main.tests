@@ -794,3 +794,31 @@ test "a stretch that would fit a track alone is told so" with scenarios {
       """
   })
 }
+
+test "a song that rounds to the largest box's last step fills it" with scenarios {
+  with_tool(() => {
+    text = "changes fixed\ntracks 256\nphrase a\nnote C7 100, pause MS\n"
+    turns = List.filled_by(256, turn => {
+      "{turn + 1}".pad_end(5) + "{turn * 1800}".pad_start(9) + "{(turn + 1) * 1800}".pad_start(8)
+    })
+
+    expect run_command("plan -", input: text.replace("MS", each("460701", "460702")))
+      == CommandResult {
+        stdout: """
+          The song takes 460800 ms, and uses 256 of 256 tracks.
+
+          phrase  from ms   to ms  tracks  chirps  breaths  least air
+          a             0  460800       1       1        1        87%
+
+          track  from ms   to ms  degrees used
+          {turns.map(turn => turn + "360".pad_start(14)).join("\n")}
+
+          """,
+      }
+
+    expect refusal_of(text.replace("MS", "460703")) == """
+      songbird: line 3: phrase "a" is impossible to fit: it would end after the last of even 256 tracks
+
+      """
+  })
+}
