@@ -122,6 +122,15 @@ pub spec fn repeated(gestures: [Gesture], times: Int) -> [Gesture] {
   if times <= 0 { [] } else { repeated(gestures, times - 1) + gestures }
 }
 
+pub proof fn repeats_multiply(gestures: [Gesture], times: Int) {
+  require times >= 0
+  claim repeated(gestures, times).sum(gesture => gesture.ms)
+    == times * gestures.sum(gesture => gesture.ms)
+  decreases times
+
+  if times > 0 { repeats_multiply(gestures, times - 1) }
+}
+
 // Their whole length to the nearest step, with a half rounding up.
 pub spec fn steps_taken(gestures: [Gesture], step_ms: StepMs) -> Int {
   opaque

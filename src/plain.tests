@@ -137,7 +137,7 @@ pub fn misfit_of(phrase: Phrase, take reason: Reason) -> Misfit {
 // Those have no other faults, but they're still what follows the rest.
 pub fn out_of_reach(written: Song) -> List<Misfit> {
   var held = copy written.phrases
-  while held.sum(length_ms) > 256 * 360 * written.machine.step_ms { _ = held.pop() }
+  while nearest_step(held.sum(length_ms), written.machine) > 256 * 360 { _ = held.pop() }
 
   all = timetable(written)
   var found = List<Misfit>()

@@ -55,13 +55,21 @@ test "every impossible line is reported, once" {
 
 test "a song that no box could hold is refused before it's expanded" {
   huge = Int.max_value()
-  line = each("{huge}x pause {huge}", "trill C7 D7 {huge} {huge}", "pause 460791")
+  line = each("{huge}x pause {huge}", "trill C7 D7 {huge} {huge}", "pause 460793")
   expect misfits_in("phrase a\npause 10\nphrase b\n{line}\nphrase c\npause 5")
     == [(3, :past_largest_box), (5, :past_largest_box)]
 }
 
 test "the largest box's last millisecond isn't refused here" {
-  expect misfits_in("phrase a\npause 10\nphrase b\n2x pause 230395") == []
+  expect misfits_in("phrase a\npause 10\nphrase b\n2x pause {each(230395, 230396)}") == []
+}
+
+test "at any step, a phrase is past the largest box from half a step after its end" {
+  (step_ms, changes) = (each(1..=20), each("free", "fixed"))
+  text = "changes {changes}\ntracks 256\nstep {step_ms}\nphrase a\npause MS\nphrase b\npause 1"
+  past_ms = 256 * 360 * step_ms + step_ms.ceil_div(2)
+  expect misfits_in(text.replace("MS", "{past_ms - 2}")) == []
+  expect misfits_in(text.replace("MS", "{past_ms - 1}")) == [(6, :past_largest_box)]
 }
 
 test "it refuses just the lines that a plain version does, and places the rest alike" (seed: Int) {

@@ -1,4 +1,5 @@
 // Reads a written song. README.md describes the notation.
+import ./faithful { gestures_on }
 import ./machine { Changes, Machine }
 import ./pitch { Hertz }
 
@@ -28,10 +29,25 @@ pub fn Sound.kind(self) -> Str {
 // Takes each pause at its shortest. It counts down from the limit, since a phrase's own length may
 // be too large for an Int.
 pub fn Phrase.ends_within(self, limit_ms: Size) -> Bool {
+  claim result == (gestures_on(@lines).sum(gesture => gesture.ms) <= limit_ms)
+
   var left = limit_ms
-  for line in @lines {
-    for gesture in line.gestures {
-      if gesture.ms > left / line.times { return false }
+  for index, line in @lines {
+    invariant left == limit_ms - gestures_on(@lines[..index]).sum(gesture => gesture.ms)
+
+    proof faithful.repeats_multiply(line.gestures, line.times)
+    spec before = left
+    for at, gesture in line.gestures {
+      invariant left == before - line.times * line.gestures[..at].sum(done => done.ms)
+
+      if gesture.ms > left / line.times {
+        prove line.gestures[..at + 1].sum(done => done.ms) <= line.gestures.sum(done => done.ms)
+        prove gestures_on(@lines[..index + 1]).sum(done => done.ms) > limit_ms
+        prove gestures_on(@lines)
+          == gestures_on(@lines[..index + 1]) + gestures_on(@lines[index + 1..])
+        return false
+      }
+
       left -= gesture.ms * line.times
     }
   }

@@ -143,6 +143,12 @@ fn place_gestures(written: Song) -> (Timeline, List<Passage>) {
   claim result.0.gestures == gestures_in(written.phrases[..result.1.size])
   claim every at, passage in result.1 { is_passage_of(passage, result.0.marks, written, at) }
 
+  // It's the phrase's rounded end that counts.
+  claim fits_largest_box(written.phrases[..result.1.size], written.machine)
+  claim if result.1.size < written.phrases.size {
+    not fits_largest_box(written.phrases[..result.1.size + 1], written.machine)
+  }
+
   longest_ms = machine.max_tracks * machine.steps_per_turn * written.machine.step_ms
   var timeline = Timeline { box: written.machine }, passages = List<Passage>()
   for index, phrase in written.phrases {
@@ -166,6 +172,10 @@ fn place_gestures(written: Song) -> (Timeline, List<Passage>) {
 }
 
 // The rest is for claims.
+
+spec fn fits_largest_box(phrases: [Phrase], box: Machine) -> Bool {
+  steps_taken(gestures_in(phrases), box.step_ms) <= 256 * 360
+}
 
 // The gesture is a pause that touches the one before.
 spec fn joins(gestures: [Gesture], at: Int) -> Bool {
