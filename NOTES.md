@@ -90,8 +90,8 @@
   the feeder, the breaths, the beak's lag and the whistle keep their own times.
 - A fixed change counts with the track that it leaves. The last track is shown up to the song's end.
 - `plan` lists each pause that gained time, and leaves that table out if none did.
-- A phrase that ends past even the largest box is named only for that. The phrases before it are
-  judged as usual, so a pause runs on into it, and a slur or a leap into it needs its time.
+- A phrase whose rounded end is past even the largest box is named only for that. The phrases before
+  it are judged as usual, so a pause runs on into it, and a slur or a leap into it needs its time.
 - `plan` counts a chirp in the phrase where it starts, so a phrase that's slurred into may show none.
   It shows `-` for the tracks of a silent phrase, and for the air of one that rounds to no steps.
 - The recording runs 41 ms past the song, for the whistle to die away.

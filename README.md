@@ -168,6 +168,8 @@ src/faithful.stet defines playing a song as it's written and leaving room for fi
   another path is refused.
 - With fixed changes, no chirp is refused for being in the way, if any lengths of the pauses leave
   room for all the changes.
+- The first phrase that's found to be past the largest box is the first whose rounded end is, with
+  pauses at their shortest. Naming it in the refusal is only tested.
 - Setting the governor changes only the speed. Every cam and track stays as it is, and every phrase
   and stretched pause keeps its degrees. At the song's own `step`, it changes and refuses nothing.
 - The simulated piston and valve follow the cams' edges to within 0.00005 mm, even between steps.

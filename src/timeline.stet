@@ -149,7 +149,9 @@ fn place_gestures(written: Song) -> (Timeline, List<Passage>) {
     not fits_largest_box(written.phrases[..result.1.size + 1], written.machine)
   }
 
-  longest_ms = machine.max_tracks * machine.steps_per_turn * written.machine.step_ms
+  // This is the last millisecond that rounds to the largest box's last step.
+  step_ms = written.machine.step_ms
+  longest_ms = machine.max_tracks * machine.steps_per_turn * step_ms + (step_ms - 1) / 2
   var timeline = Timeline { box: written.machine }, passages = List<Passage>()
   for index, phrase in written.phrases {
     invariant passages.size == index and timeline.gestures == gestures_in(written.phrases[..index])
