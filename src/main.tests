@@ -822,3 +822,22 @@ test "a song that rounds to the largest box's last step fills it" with scenarios
       """
   })
 }
+
+test "a last phrase that rounds to no steps doesn't take the breath before it" with scenarios {
+  with_tool(() => {
+    text = "phrase a\nnote C7 215, pause 100\nphrase b\npause 2\n"
+    expect run_command("plan -", input: text) == CommandResult {
+      stdout: """
+        The song takes 315 ms, and uses 1 of 8 tracks.
+
+        phrase  from ms  to ms  tracks  chirps  breaths  least air
+        a             0    315       1       1        1        75%
+        b           315    315       -       0        0          -
+
+        track  from ms  to ms  degrees used
+        1            0    315            63
+
+        """,
+    }
+  })
+}
