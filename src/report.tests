@@ -74,21 +74,56 @@ test "a phrase that's too brief for a step doesn't show full bellows" {
   expect phrase_rows(bird.build(song.parse(text))).map(row => row[6]) == ["52%", "-", "47%"]
 }
 
-test "each phrase's row has the breaths and the least air of its own time" (seed: Int) {
-  written = song.parse(samples.crowded_text(seed))
-  built = bird.build(written)
-  (rows, step_ms) = (phrase_rows(built), written.machine.step_ms)
+fn expect_breaths_and_air(written: song.Song, built: Bird) {
+  (rows, step_ms) = (phrase_rows(built), built.machine.step_ms)
   var frames = List<Frame>()
   movement.play(built.cams, built.machine, frame => frames.push(frame))
 
   for index, (start, end) in plain.places(written) {
-    // The last phrase also has the moment at which the song ends.
-    (from, to) = (start * step_ms, if index + 1 == rows.size { frames.size } else { end * step_ms })
+    // The last phrase that has any steps also has the moment at which the song ends.
+    (from, to) = (start * step_ms, end * step_ms + Int(start < end == built.cams.steps()))
     breaths = frames[from..to].count(frame => {
       frame.breath is not none and frames[frame.ms - 1].breath is none
     })
 
     least = frames[from..to].map(frame => (F64(frame.fullness) / 655.36).round()).min()
     expect rows[index][5..] == ["{breaths}", if least is some(air) { "{air}%" } else { "-" }]
+  }
+}
+
+test "each phrase's row has the breaths and the least air of its own time, at any speed" (
+  seed: Int,
+  governor_ms: StepMs,
+) {
+  written = song.parse(samples.crowded_text(seed))
+  built = bird.build(written)
+  expect_breaths_and_air(written, built)
+  expect_breaths_and_air(written, built.with_governor(governor_ms))
+}
+
+// Phrases of no steps stand at each end and in the middle. The last pause takes each length in
+// turn, so that a breath sometimes starts in the song's last moment.
+test "every breath is counted once, in a phrase that has steps" (governor_ms: StepMs) {
+  for steps in 1..=40 {
+    lines = [
+      "pause 1",
+      "pause 20, note C7 220",
+      "pause 1",
+      "pause {steps * 20}",
+      "pause 1",
+      "pause 1",
+    ]
+    text = "step 20\n" + lines.map(line => "phrase a\n{line}\n").join("")
+    built = bird.build(song.parse(text)).with_governor(governor_ms)
+    var breaths = 0, was_breathing = false
+    movement.play(built.cams, built.machine, frame => {
+      if frame.breath is not none and not was_breathing { breaths += 1 }
+      was_breathing = frame.breath is not none
+    })
+
+    rows = phrase_rows(built)
+    expect rows.sum(row => row[5].to_int() else panic("it's a number")) == breaths
+    stepless = rows.filter(row => row[1] == row[2])
+    expect stepless.size == 4 and stepless.all(row => row[5..] == ["0", "-"])
   }
 }
