@@ -28,6 +28,7 @@
 13. Without `--governor`, or with it equal to the song's `step`, the governor changes no answer.
 14. A song gives the same answers, whichever line ends it's saved with.
 15. Every length in a pause's range that's a whole number of steps is tried.
+16. Every breath is counted once, in a phrase that has steps.
 
 ## Other rules
 - Each gesture starts and ends at the step nearest its written time, counted from the start of the
@@ -93,7 +94,8 @@
 - A phrase whose rounded end is past even the largest box is named only for that. The phrases before
   it are judged as usual, so a pause runs on into it, and a slur or a leap into it needs its time.
 - `plan` counts a chirp in the phrase where it starts, so a phrase that's slurred into may show none.
-  It shows `-` for the tracks of a silent phrase, and for the air of one that rounds to no steps.
+  It shows `-` for the tracks of a silent phrase. One that rounds to no steps has no breaths, and
+  `-` for its air. The song's last moment counts with the last phrase that has any steps.
 - The recording runs 41 ms past the song, for the whistle to die away.
 - `--out` is replaced only when the whole output is ready, and may not be the song itself, even
   by way of `<`. A song that's piped in by another program can't be traced to its file.

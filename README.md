@@ -191,7 +191,8 @@ src/faithful.stet defines playing a song as it's written and leaving room for fi
   src/plain_parking.tests, on generated songs.
 - How far the valve opens, the piston's path through a pause or to and from park, and where in a
   pause a free change goes.
-- That `plan` lists just the pauses that stretched, with their times.
+- That `plan` lists just the pauses that stretched, with their times, and counts every breath once,
+  in a phrase that has steps.
 - Reading `--governor`, and the times that are printed with it. The answers are compared with those
   of the same song, written for that speed.
 - That the simulation plays every millisecond in order, and that the recording gives each of them

@@ -87,13 +87,13 @@ pub fn Bird.with_governor(self, step_ms: StepMs) -> Bird {
   governed
 }
 
-// Plays the song, and passes each frame along with the position of the phrase that it's in.
+// Plays the song, and passes each frame along with the position of the phrase that it's in. The
+// song's last moment is in the last phrase that has any steps.
 pub fn Bird.play<E>(self, visit: fn(Size, Frame) fails E) {
+  last = @places.find_last_where(place => place.start < place.end) else panic("a song has steps")
   var phrase: Size = 0
   movement.play(@cams, @machine, frame => {
-    while phrase + 1 < @places.size and @places[phrase].end * @machine.step_ms <= frame.ms {
-      phrase += 1
-    }
+    while phrase < last and @places[phrase].end * @machine.step_ms <= frame.ms { phrase += 1 }
 
     visit(phrase, frame)
   })

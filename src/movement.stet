@@ -6,7 +6,7 @@ import ./fixed { Fraction }
 import ./follower { Height }
 import ./machine { Machine, StepMs, steps_per_turn }
 import ./stack { Stack }
-import ./tape { valve_open }
+import ./tape { Span, valve_open }
 
 // The spring has one turn of the stack in it for each track, and ends with this much of its torque.
 const unwound_torque = fixed.percent(70)
@@ -64,6 +64,7 @@ pub fn play<E>(cams: Stack, box: Machine, visit: fn(Frame) fails E) {
       piston = height_between(here.piston, next.piston, within_step, box.step_ms)
       valve = height_between(here.valve, next.valve, within_step, box.step_ms) / valve_open
       proof is_within_step(step, within_step, box.step_ms)
+      proof is_within_span(cams.tracks[track].span, step, within_step, box.step_ms)
       torque = fixed.between(fixed.one, unwound_torque, fixed.ratio(ms, wound_ms))
 
       air.pump(torque, valve)
@@ -146,4 +147,9 @@ proof fn is_within_step(step: Int, since_ms: Int, step_ms: StepMs) {
   claim (step * step_ms + since_ms) / step_ms == step
     and (step * step_ms + since_ms) % step_ms == since_ms
     and (step * step_ms + since_ms).ceil_div(step_ms) == if since_ms == 0 { step } else { step + 1 }
+}
+
+proof fn is_within_span(span: Span, step: Int, since_ms: Int, step_ms: StepMs) {
+  require 0 <= since_ms < step_ms, span.start <= step <= span.end, since_ms == 0 or step < span.end
+  claim span.start * step_ms <= step * step_ms + since_ms <= span.end * step_ms
 }
