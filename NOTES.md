@@ -1,9 +1,7 @@
 # Notes
 
 ## Open questions
-- At the governor's speed, a song can run out of air that has enough at its own. The ticket doesn't
-  say what happens then. For now it's refused, by rule 5. Would you rather hear it, with the whistle
-  silent where the air fails?
+None.
 
 ## Rules that must always hold
 1. No cam rises more steeply than its follower can climb, or drops away faster than it can fall,
@@ -37,7 +35,8 @@
 - A pitch becomes the nearest of the piston's 256 heights, which is within 11 cents. A softly blown
   whistle then sounds up to 1% flat.
 - A slide moves the piston evenly, so its pitch changes faster at the high end.
-- A trill ends on its first pitch, and goes up and down in equal times. A faster fall takes slides.
+- A trill ends on its first pitch, and its legs are equal to within a step. So a fast one may limp,
+  as `trill C7 C#7 300 20` does. A faster fall takes slides.
 - Sounds with no pause between them are one chirp. If their pitches differ, the first is shortened
   by the time that the piston needs to reach the second.
 - That slur may take at most half the sound's steps, after rounding, and exactly half is allowed.
@@ -85,8 +84,8 @@
   shortest time, and the time that the piston needs to leap to it. It doesn't wait for a change, or
   for the piston to come from park.
 - A song is judged at its own `step` first, so `--governor` never saves it or rewords its refusal.
-  Then its air is judged again at the governor's speed. That refusal has the usual words, with times
-  at the governor's speed.
+  Then its air is judged again at the governor's speed, and it's refused if that runs out. That
+  refusal has the usual words, with times at the governor's speed.
 - The governor changes only how long a degree takes. The spring still lasts for `tracks` turns, and
   the feeder, the breaths, the beak's lag and the whistle keep their own times.
 - A fixed change counts with the track that it leaves. The last track is shown up to the song's end.

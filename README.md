@@ -118,14 +118,19 @@ last track or short of air, the whole song is refused:
 - **A slur may take at most half of a sound.** Where two sounds touch, the first gives up its last
   steps for the piston to reach the second. From C6 to C8 that's 85 ms, so `note C6 90, note C8 100`
   is refused, and `note C6 170, note C8 100` fits.
-- **A trill goes up and down in equal times,** so `trill C6 C8 120 1` is refused. For a faster fall,
-  write slides, as in `slide C6 C8 85, slide C8 C6 35`.
+- **A trill's legs are equal to within a step,** so `trill C6 C8 120 1` is refused. For a faster
+  fall, write slides, as in `slide C6 C8 85, slide C8 C6 35`.
+- **A fast trill may limp.** `trill C7 C#7 300 20` has three steps for each shake, so it goes up in
+  5 ms and down in 10 every time.
 - **Even a short stroke takes a whole breath,** in which nothing is pumped. So with small bellows, a
   sound that starts during a breath may run out of air.
 - **The spring pumps more slowly as it runs down,** even in a pause. A long rest fills the bellows,
   but a long sound after it can still run out of air: with `bellows 8`,
   `note C7 900, pause 800, note C7 1450` is sung, and with `pause 5000` it's refused. More `tracks`
   give the box a longer spring.
+- **More `tracks` can get a song with little air to spare refused,** since the breaths then fall
+  elsewhere. With `bellows 7`, `note C7 400, pause 100, note C7 1500` is sung with `tracks 8`, and
+  runs out of air with `tracks 9`.
 - **The air may run out at the governor's speed,** though it lasts at the song's own. The song is
   then refused, with times at the governor's speed. The nightingale runs out from `--governor 15` up.
   A faster speed can run out too, since the breaths then fall elsewhere.

@@ -81,6 +81,20 @@ test "a phrase that's easy on a fresh spring can be too much at the end" {
   expect breathless_in("bellows 12\ntracks 4\nphrase wait\npause 5000\n{call}") == ["call"]
 }
 
+test "more tracks can leave a song with little air to spare short of it" {
+  text = "bellows 7\nphrase a\nnote C7 400, pause 100, note C7 1500"
+  expect breathless_in("tracks 8\n{text}") == []
+  expect breathless_in("tracks 9\n{text}") == ["a"]
+}
+
+test "a trill with three steps to a shake goes up in one, and down in two" {
+  frames = frames_of("phrase a\ntrill C7 C#7 300 20")
+  for shake in 0..20 {
+    expect [0, 5, 10, 15].map(ms => frames[15 * shake + ms].piston / fixed.one)
+      == [170, 180, 175, 170]
+  }
+}
+
 fn is_playable(text: Str) -> Bool {
   plain.has_cams(text)
     and plain.short_of_air(song.parse(text), samples.tape_of(text).valve.heights).is_empty()

@@ -22,7 +22,8 @@ pub fn Place.misfit(self, take reason: Reason) -> Misfit {
 // A pause that has gained some steps, and where it now starts and ends.
 pub data Stretch { line_number: Int, start: Size, end: Size, gain: Size }
 
-// The piston goes back and forth between two heights, in legs of equal length. A slide has one leg.
+// The piston goes back and forth between two heights, in legs that are equal to within a step. A
+// slide has one leg.
 pub data Stroke { from: Height, to: Height, legs: Count }
 
 // A sound, or all the silence between two sounds.
