@@ -112,7 +112,7 @@ pub fn arrange(written: Song) -> Score {
     end: passages[at].end.stretched(entries, times),
   })
 
-  // The claim is proved without these two steps, but only by a much longer search.
+  // The claims are proved without these three steps, but only by a much longer search.
   spec timing = timing_of(timeline, times)
   prove every at in 0..timeline.gestures.size { has_cue(cues, timeline.gestures, timing, at) } by {
     prove is_timed(timeline, times, at)
@@ -121,6 +121,10 @@ pub fn arrange(written: Song) -> Score {
 
   prove every at, place in places { is_place_of(place, written, timing, at) } by {
     prove is_passage_of(passages[at], timeline.marks, written, at)
+  }
+
+  prove every at in 0..cues.size { has_time(cues, at, box.follower) } by {
+    prove entry_fits(entries, at, times[at], times[at + 1], park, box.follower)
   }
 
   if park is not none { refuse_if_out_of_turns(places, times[entries.size], box) }

@@ -41,8 +41,6 @@ pub fn Phrase.ends_within(self, limit_ms: Size) -> Bool {
       invariant left == before - line.times * line.gestures[..at].sum(done => done.ms)
 
       if gesture.ms > left / line.times {
-        prove line.gestures[..at + 1].sum(done => done.ms) <= line.gestures.sum(done => done.ms)
-        prove gestures_on(@lines[..index + 1]).sum(done => done.ms) > limit_ms
         prove gestures_on(@lines)
           == gestures_on(@lines[..index + 1]) + gestures_on(@lines[index + 1..])
         return false

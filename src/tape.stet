@@ -99,34 +99,6 @@ proof fn cue_is_within_song(strips: Tape, arranged: Score, at: Int) {
   require valve_plays_cue(strips.valve.heights, arranged, at)
   claim piston_plays_cue(strips.piston.heights[..arranged.steps() + 1], arranged, at)
   claim valve_plays_cue(strips.valve.heights[..arranged.steps() + 1], arranged, at)
-
-  (cues, piston) = (arranged.cues, strips.piston.heights)
-  if path_at(cues, at) is some(path) {
-    next = path_at(cues, at + 1)
-    sound_is_left(
-      piston,
-      arranged.steps(),
-      arranged.follower,
-      path,
-      next,
-      cues[at].start,
-      cues[at].end,
-    )
-  }
-}
-
-proof fn sound_is_left(
-  piston: [Height],
-  steps: Int,
-  lever: Follower,
-  path: Path,
-  next: Path?,
-  start: Int,
-  end: Int,
-) {
-  require 0 <= end <= steps < piston.size,
-    faithful.piston_plays(piston, lever, path, next, start, end)
-  claim faithful.piston_plays(piston[..steps + 1], lever, path, next, start, end)
 }
 
 fn piston_profile(arranged: Score) -> Profile {

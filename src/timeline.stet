@@ -87,7 +87,6 @@ fn Timeline.add(edit self, phrase: Size, line_number: Int, gesture: Gesture) {
   proof rounds_to_nearest(@gestures, @box.step_ms)
   prove @gestures[..before.size + 1] == @gestures and @gestures[..before.size] == before
   prove start == (old @marks)[before.size] and is_joined == joins(@gestures, before.size)
-  proof marks_grow(old @marks, before, end, gesture, @box)
 }
 
 // Only a pause stretches, and only to make room for fixed changes. If rounding has left it `steps`
@@ -249,12 +248,6 @@ spec fn is_passage_of(passage: Passage, marks: [Mark], written: Song, at: Int) -
     and passage.line_number == phrases[at].line_number
     and marks.get(gestures_in(phrases[..at]).size) == passage.start
     and marks.get(gestures_in(phrases[..at + 1]).size) == passage.end
-}
-
-proof fn marks_grow(marks: [Mark], gestures: [Gesture], end: Mark, gesture: Gesture, box: Machine) {
-  require are_marks_of(marks, gestures, box)
-  require is_next_mark(marks[gestures.size], end, gestures + [gesture], gestures.size, box)
-  claim are_marks_of(marks + [end], gestures + [gesture], box)
 }
 
 proof fn rounds_to_nearest(gestures: [Gesture], step_ms: StepMs) {

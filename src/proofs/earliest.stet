@@ -48,9 +48,6 @@ proof fn room_fits_entry(timeline: Timeline, park: Park, timing: Timing, at: Int
   has_paths_of_gestures(timeline, at)
   gains_within_spare(timeline, timing, 0, from)
   gains_within_spare(timeline, timing, from, to)
-  if entries[at].sound is :pause {
-    prove faithful.has_time_to_leap(timing, gestures, from, to, box.follower)
-  }
 }
 
 proof fn room_makes_a_schedule(timeline: Timeline, park: Park, slots: [Slot], timing: Timing) {
