@@ -103,16 +103,17 @@ last track or short of air, the whole song is refused:
 - **A track also needs room for the piston's way back** to where it began, since a cam is a wheel.
   The piston goes evenly through a pause, and no other path is tried. That's why
   `slide C8 C6 1680, pause 500, note C8 500` is refused: when the change ends, the piston is still
-  too low to get back to C8 in the rest of the turn. With `pause 100` it rises sooner, and fits. So
-  the refusal says that the slide "would fit a track alone, but not with the pauses and pitches on
-  either side".
+  too low to get back to C8 in the rest of the turn. The refusal says that the slide "would fit a
+  track alone, but not with the pauses and pitches on either side". With `pause 100` the piston
+  rises sooner, and it fits.
 - **With free changes, the followers may cross at any angle,** and the piston may move meanwhile.
   For a box that shifts only at one angle, use `changes fixed`.
 - **Even the last turn ends with a fixed change.** So `note C7 1755` is refused with `changes fixed`,
   though no track follows it.
-- **Gestures keep their rounding when a pause stretches,** so a sound may be a step longer or shorter
-  than it would be after a plain pause. With `changes fixed`, `note C7 1000, pause 800, note C7 1752`
-  fits. With `pause 201 to 800`, the last note rounds to 1755 ms, and is refused.
+- **Gestures keep their rounding when a pause stretches,** so a sound may be a step longer or
+  shorter than it would be after a plain pause. With `changes fixed`,
+  `note C7 1000, pause 800, note C7 1752` fits. With `pause 201 to 800`, the last note rounds to
+  1755 ms, and is refused.
 - **A pause never stretches for air.** A song that runs out is refused, even if a longer pause in its
   range would have saved it. Raise that pause's first time.
 - **A slur may take at most half of a sound.** Where two sounds touch, the first gives up its last
@@ -162,7 +163,8 @@ pitch. They cover runs that finish, and don't rule out a crash.
   a turn.
 
 Here and below, the lengths that a pause may have are its first time, rounded, plus what it may gain.
-They're proved to include every length in its range that's a whole number of steps.
+They're proved to include every length in its range that's a whole number of steps. The
+refusal of a pause that's too short, even at its longest, is only tested.
 
 src/faithful.stet defines playing a song as it's written and leaving room for fixed changes, and
 `build` in src/bird.stet claims them.
