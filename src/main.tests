@@ -1,114 +1,35 @@
-// These tests run the real main on a simulated machine.
+// Runs the real main on a simulated machine, for the tests in commands/, which has a file for each
+// subject.
 import server/scenarios { CommandResult, read_file, read_file_bytes, run_command, write_file }
 import ./samples { Part }
 
-const two_calls = """
+pub const two_calls = """
   phrase hello
     slide C7 G7 400, pause 700
   phrase goodbye
     trill G7 E7 900 12
   """
 
-fn with_tool(scene: fn()) {
+// The machine has `two_calls` in a file called "song".
+pub fn with_tool(scene: fn()) {
   scenarios.run(main, autostart: false, files: [("song", two_calls)], scene)
 }
 
-test "plan shows the phrases and the tracks" with scenarios {
-  with_tool(() => {
-    expect run_command("plan song").stdout == """
-      The song takes 2000 ms, and uses 2 of 8 tracks.
-
-      phrase   from ms  to ms  tracks  chirps  breaths  least air
-      hello          0   1100       1       1        3        69%
-      goodbye     1100   2000       2       1        3        50%
-
-      track  from ms  to ms  degrees used
-      1            0    775           155
-      2          725   2000           255
-
-      """
-  })
+// What `plan` says of a song that's impossible to fit.
+pub fn refusal_of(text: Str) -> Text {
+  ran = run_command("plan -", input: text)
+  expect ran.exit_code == 1 and ran.stdout == ""
+  ran.stderr
 }
 
-test "plan shows a phrase on two tracks, and one with no sound" with scenarios {
-  with_tool(() => {
-    text = "phrase long\n2x note C7 1000, pause 100\nphrase rest\npause 300"
-    rows = run_command("plan -", input: text).stdout
-      .lines()
-      .map(row => row.words().list().first_items(5).join(" "))
-    expect rows[3..5] == ["long 0 2200 1-2 2", "rest 2200 2500 - 0"]
-  })
+pub fn bad_input(message: Str) -> CommandResult {
+  CommandResult { exit_code: 2, stderr: "songbird: {message}\n" }
 }
 
-test "motion has a row for each step" with scenarios {
-  with_tool(() => {
-    expect run_command("motion -", input: "phrase a\nslide C7 D7 30, pause 5").stdout == """
-      ms,track,piston,valve_percent,beak_degrees,breathing,air_percent,spring_percent
-      0,1,170,0,0,0,100,100
-      5,1,173,33,3,0,100,100
-      10,1,176,67,10,0,99,100
-      15,1,179,100,18,0,99,100
-      20,1,182,100,24,0,98,100
-      25,1,185,51,22,0,98,100
-      30,1,189,0,14,0,97,100
-      35,1,189,0,7,0,98,100
-
-      """
-  })
-}
-
-test "motion shows a fast box's spring running down sooner" with scenarios {
-  with_tool(() => {
-    expect run_command("motion -", input: "step 2\ntracks 1\nphrase a\nnote C7 40\n").stdout == """
-      ms,track,piston,valve_percent,beak_degrees,breathing,air_percent,spring_percent
-      0,1,170,0,0,0,100,100
-      2,1,170,33,2,0,100,100
-      4,1,170,67,6,0,100,100
-      6,1,170,100,11,0,99,100
-      8,1,170,100,15,0,99,100
-      10,1,170,100,19,0,99,100
-      12,1,170,100,21,0,99,99
-      14,1,170,100,23,0,98,99
-      16,1,170,100,25,0,98,99
-      18,1,170,100,26,0,98,99
-      20,1,170,100,27,0,97,99
-      22,1,170,100,28,0,97,99
-      24,1,170,100,28,0,97,99
-      26,1,170,100,29,0,96,99
-      28,1,170,100,29,0,96,99
-      30,1,170,100,29,0,96,99
-      32,1,170,100,29,0,96,99
-      34,1,170,100,30,0,95,99
-      36,1,170,100,30,0,95,99
-      38,1,170,51,27,0,95,98
-      40,1,170,0,22,0,95,98
-
-      """
-  })
-}
-
-test "cams lists 360 heights for each of a track's two cams" with scenarios {
-  with_tool(() => {
-    lines = copy run_command("cams song").stdout
-    expect lines.lines().filter(line => line.starts_with("track")).join(", ")
-      == "track 1 piston, track 1 valve, track 2 piston, track 2 valve"
-    expect lines.lines().filter(line => line.starts_with(" ")).sum(row => row.words().count())
-      == 1440
-    expect lines.contains("track 1 valve\n   0  15  30  45  45")
-
-    expect run_command("cams - -o out", input: two_calls) == CommandResult {}
-    expect read_file("out") == lines
-  })
-}
-
-test "sing writes a WAV file whose header gives its size" with scenarios {
-  with_tool(() => {
-    expect run_command("sing song -o song.wav") == CommandResult {}
-    wav = read_file_bytes("song.wav") else panic("it was written")
-    expect wav.starts_with("RIFF") and wav.le32(4) == u32(wav.size - 8)
-    expect wav.le32(24) == 48_000 and wav.le32(40) == u32(wav.size - 44)
-    expect wav.size == 44 + 2041 * 96
-  })
+// What a command that succeeds writes to --out.
+pub fn output_of(line: Str, text: Str) -> List<u8> {
+  expect run_command("{line} -o out", input: text) == CommandResult {}
+  read_file_bytes("out") else panic("it was written")
 }
 
 test "an impossible song names its phrases, and leaves the output alone" with scenarios {
@@ -126,12 +47,6 @@ test "an impossible song names its phrases, and leaves the output alone" with sc
 
     expect read_file("out") == "earlier"
   })
-}
-
-fn refusal_of(text: Str) -> Text {
-  ran = run_command("plan -", input: text)
-  expect ran.exit_code == 1 and ran.stdout == ""
-  ran.stderr
 }
 
 test "each of the other refusals names all its phrases, and says why" with scenarios {
@@ -185,31 +100,6 @@ test "after a much longer rest, the spring is too tired for that note" with scen
   })
 }
 
-test "plan counts the breaths that follow short strokes" with scenarios {
-  with_tool(() => {
-    text = """
-      phrase call
-      note C7 100, pause 500
-      phrase rest
-      pause 100
-      phrase scolding
-      6x slide C8 F7 30, pause 40
-      """
-    expect run_command("plan -", input: text).stdout == """
-      The song takes 1120 ms, and uses 1 of 8 tracks.
-
-      phrase    from ms  to ms  tracks  chirps  breaths  least air
-      call            0    600       1       1        1        87%
-      rest          600    700       -       0        0       100%
-      scolding      700   1120       1       6        3        95%
-
-      track  from ms  to ms  degrees used
-      1            0   1120           224
-
-      """
-  })
-}
-
 test "a slur that would take more than half of a sound is refused" with scenarios {
   (line, needed) = each(
     ("note C6 90, note C8 100", "170 ms for this note"),
@@ -247,10 +137,6 @@ test "a pause that runs on into a phrase too long for any box isn't blamed" with
 
       """
   })
-}
-
-fn bad_input(message: Str) -> CommandResult {
-  CommandResult { exit_code: 2, stderr: "songbird: {message}\n" }
 }
 
 test "input that can't be used" with scenarios {
@@ -301,41 +187,6 @@ test "--out is the old file or the whole new one, whatever stops the command" wi
   with_tool(() => {
     write_file("out", "earlier")
     scenarios.check_all_or_nothing("{each("cams", "sing")} song -o out")
-  })
-}
-
-// It stops one step short of `to`.
-fn ramp(from: Int, to: Int, steps: Int) -> List<Int> {
-  List.filled_by(steps, step => from + (to - from) * step / steps)
-}
-
-fn cam_text(title: Str, heights: [Int]) -> Text {
-  rows = heights.chunks(20).map(row => row.map(height => "{height}".pad_start(4)).join(""))
-  "{title}\n{rows.join("\n")}\n"
-}
-
-test "with fixed changes, cams shows whole turns, and the piston parks on each" with scenarios {
-  with_tool(() => {
-    text =
-      "changes fixed\nbellows 100\nphrase a\nslide C7 C8 1500, pause 400, note C6 200, pause 100\n"
-    parked = ramp(170, 170, 10)
-    expect run_command("cams -", input: text) == CommandResult {
-      stdout: [
-        "# Heights in hundredths of a millimeter, one for each degree.\n",
-        "\n# Played from 0 degrees round to 360.\n",
-        cam_text("track 1 piston", ramp(170, 255, 300) + ramp(255, 170, 50) + parked),
-        cam_text(
-          "track 1 valve",
-          ramp(0, 45, 3) + ramp(45, 45, 295) + ramp(45, 0, 2) + ramp(0, 0, 60),
-        ),
-        "\n# Played from 0 degrees round to 80.\n",
-        cam_text("track 2 piston", ramp(170, 0, 20) + ramp(0, 0, 40) + ramp(0, 170, 290) + parked),
-        cam_text(
-          "track 2 valve",
-          ramp(0, 0, 20) + ramp(0, 45, 3) + ramp(45, 45, 35) + ramp(45, 0, 2) + ramp(0, 0, 300),
-        ),
-      ].join(""),
-    }
   })
 }
 
@@ -668,11 +519,6 @@ test "the governor takes a whole number from 1 to 20, and cams doesn't take it" 
   })
 }
 
-fn output_of(line: Str, text: Str) -> List<u8> {
-  expect run_command("{line} -o out", input: text) == CommandResult {}
-  read_file_bytes("out") else panic("it was written")
-}
-
 // Both songs have the same steps, so they have the same cams.
 test "a governor gives the answers of a song that's written for its speed" (
   parts: List<Part>,
@@ -820,24 +666,5 @@ test "a song that rounds to the largest box's last step fills it" with scenarios
       songbird: line 3: phrase "a" is impossible to fit: it would end after the last of even 256 tracks
 
       """
-  })
-}
-
-test "a last phrase that rounds to no steps doesn't take the breath before it" with scenarios {
-  with_tool(() => {
-    text = "phrase a\nnote C7 215, pause 100\nphrase b\npause 2\n"
-    expect run_command("plan -", input: text) == CommandResult {
-      stdout: """
-        The song takes 315 ms, and uses 1 of 8 tracks.
-
-        phrase  from ms  to ms  tracks  chirps  breaths  least air
-        a             0    315       1       1        1        75%
-        b           315    315       -       0        0          -
-
-        track  from ms  to ms  degrees used
-        1            0    315            63
-
-        """,
-    }
   })
 }
