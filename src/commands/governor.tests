@@ -175,3 +175,16 @@ test "a song that runs out of air at the governor's speed is refused, and writes
     expect read_file("out") == "earlier"
   })
 }
+
+test "sing prints no sound if the air runs out at the governor's speed" with scenarios {
+  with_tool(() => {
+    expect run_command("sing - --governor 18", input: "phrase long\nnote C7 1700\n")
+      == CommandResult {
+        exit_code: 1,
+        stderr: """
+          songbird: line 1: phrase "long" is impossible to fit: the bellows run out of air at 5726 ms
+
+          """,
+      }
+  })
+}

@@ -1,6 +1,6 @@
 // Reading the song's file: its line ends, and what can't be read as a song.
-import server/scenarios { CommandResult, read_file, run_command, write_file }
-import ../main { bad_input, two_calls, with_tool }
+import server/scenarios { CommandResult, run_command, write_file }
+import ../main { bad_input, with_tool }
 
 test "input that can't be used" with scenarios {
   with_tool(() => {
@@ -9,8 +9,13 @@ test "input that can't be used" with scenarios {
     expect run_command("cams missing") == bad_input(`"missing": no such file or folder`)
     expect run_command("cams -", input: "phrase a\npause")
       == bad_input(`line 2: expected "pause MS"`)
-    expect run_command("cams song -o ./song") == bad_input("--out would overwrite the song")
-    expect read_file("song") == two_calls
+  })
+}
+
+test "a setting that's given twice is a mistake, even with the same word" with scenarios {
+  with_tool(() => {
+    text = "changes fixed\ntracks 4\nchanges fixed\nphrase a\nnote C7 100\n"
+    expect run_command("plan -", input: text) == bad_input("line 3: this setting was already given")
   })
 }
 

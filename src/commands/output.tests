@@ -1,6 +1,18 @@
 // Writing to a file with --out.
-import server/scenarios { CommandResult, run_command, write_file }
-import ../main { two_calls, with_tool }
+import server/scenarios { CommandResult, read_file, run_command, write_file }
+import ../main { bad_input, two_calls, with_tool }
+
+test "--out may not be the song, which is left as it was" with scenarios {
+  with_tool(() => {
+    expect run_command("cams song -o ./song") == bad_input("--out would overwrite the song")
+    expect read_file("song") == two_calls
+
+    write_file("my.song", "phrase a\nnote C7 100\n")
+    expect run_command("cams my.song --out ./my.song")
+      == bad_input("--out would overwrite the song")
+    expect read_file("my.song") == "phrase a\nnote C7 100\n"
+  })
+}
 
 test "output that can't be written" with scenarios {
   with_tool(() => {

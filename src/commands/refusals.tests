@@ -42,6 +42,17 @@ test "each of the other refusals names all its phrases, and says why" with scena
   })
 }
 
+test "a pitch that's out of range is blamed, and not the note that's slurred into it"
+    with scenarios {
+  with_tool(() => {
+    text = "phrase a\nnote C7 100, pause 20\nphrase b\nnote C7 100\nslide C7 D8 200\n"
+    expect refusal_of(text) == """
+      songbird: line 5: phrase "b" is impossible to fit: 4699 Hz is outside the whistle's range of 1047 to 4186 Hz (C6 to C8)
+
+      """
+  })
+}
+
 test "a slur that would take more than half of a sound is refused" with scenarios {
   (line, needed) = each(
     ("note C6 90, note C8 100", "170 ms for this note"),
@@ -109,6 +120,16 @@ test "a pause that runs on into a phrase too long for any box isn't blamed" with
   })
 }
 
+test "a slur into a phrase too long for any box still needs its time" with scenarios {
+  with_tool(() => {
+    expect refusal_of("phrase a\nnote C6 165\nphrase b\nnote C8 900000\n") == """
+      songbird: line 2: phrase "a" is impossible to fit: the followers need 170 ms for this note
+      songbird: line 3: phrase "b" is impossible to fit: it would end after the last of even 256 tracks
+
+      """
+  })
+}
+
 test "a stretch that would fit a track alone is told so" with scenarios {
   with_tool(() => {
     expect refusal_of("phrase a\nslide C8 C6 1680, pause 500, note C8 500\n") == """
@@ -134,6 +155,20 @@ test "a chirp that leaves the piston no time to park is refused" with scenarios 
       songbird: line 5: phrase "b" is impossible to fit: its chirp from 1500 to 1695 ms leaves no room for the track change at 1750 ms
 
       """
+  })
+}
+
+test "motion lists nothing of a song whose last phrase has no track" with scenarios {
+  with_tool(() => {
+    call = "note C7 1500, pause 100"
+    text = "tracks 2\nphrase a\n{call}\nphrase b\n{call}\nphrase c\n{call}\n"
+    expect run_command("motion -", input: text) == CommandResult {
+      exit_code: 1,
+      stderr: """
+        songbird: line 6: phrase "c" is impossible to fit: the song needs 3 tracks, and the box has 2
+
+        """,
+    }
   })
 }
 
