@@ -1,7 +1,7 @@
 // The bellows have two chambers. The spring squeezes a small feeder into a reservoir, whose sprung
 // lid keeps up the pressure while the feeder opens again. Each opening is one of the bird's
 // breaths. Air is counted in nanoliters.
-import ./fixed { Fraction }
+import ./fraction { Fraction }
 import ./machine { BellowsMl }
 
 const nl_per_ml = 1_000_000
@@ -13,10 +13,10 @@ const breath_ms = 100
 const valve_nl_per_ms = 24_000
 const feeder_nl_per_ms = 48_000
 
-const empty_pressure = fixed.percent(60)
+const empty_pressure = fraction.percent(60)
 
 // The share of the spring's full torque that it takes to hold back full pressure.
-const back_torque = fixed.percent(40)
+const back_torque = fraction.percent(40)
 
 // A latch holds the feeder until the reservoir has room for its next stroke.
 type Feeder = latched | squeezing(left_nl: Size) | breathing(elapsed_ms: Size)
@@ -41,13 +41,15 @@ pub fn Bellows.new(size: BellowsMl) -> Bellows {
   Bellows { capacity_nl: full, air_nl: full, feeder: :latched, pumped_nl: full, sung_nl: 0 }
 }
 
-pub fn Bellows.fullness(self) -> Fraction { fixed.ratio(@air_nl, @capacity_nl) }
+pub fn Bellows.fullness(self) -> Fraction { fraction.ratio(@air_nl, @capacity_nl) }
 
-pub fn Bellows.pressure(self) -> Fraction { fixed.between(empty_pressure, fixed.one, @fullness()) }
+pub fn Bellows.pressure(self) -> Fraction {
+  fraction.between(empty_pressure, fraction.one, @fullness())
+}
 
 // How far through a breath the feeder is, if it's taking one.
 pub fn Bellows.breath(self) -> Fraction? {
-  if @feeder is :breathing(elapsed_ms) { fixed.ratio(elapsed_ms, breath_ms) } else { none }
+  if @feeder is :breathing(elapsed_ms) { fraction.ratio(elapsed_ms, breath_ms) } else { none }
 }
 
 // Runs the feeder for a millisecond. While the valve is open it waits for room for a whole stroke,
@@ -55,7 +57,7 @@ pub fn Bellows.breath(self) -> Fraction? {
 pub fn Bellows.pump(edit self, torque: Fraction, opening: Fraction) {
   require torque > back_torque
   claim @sung_nl == old @sung_nl and @capacity_nl == old @capacity_nl
-  claim if opening == 0 and torque >= fixed.percent(70) {
+  claim if opening == 0 and torque >= fraction.percent(70) {
     @ms_to_fill() <= max(0, (old self).ms_to_fill() - 1)
   }
 
@@ -67,8 +69,8 @@ pub fn Bellows.pump(edit self, torque: Fraction, opening: Fraction) {
       }
     }
     :squeezing(left_nl) => {
-      drive = torque - fixed.times(back_torque, @pressure())
-      pushed = min(left_nl, fixed.times(feeder_nl_per_ms, drive))
+      drive = torque - fraction.times(back_torque, @pressure())
+      pushed = min(left_nl, fraction.times(feeder_nl_per_ms, drive))
       @air_nl += pushed
       @pumped_nl += pushed
       @feeder = if pushed < left_nl { :squeezing(left_nl - pushed) } else { :breathing(0) }
@@ -83,7 +85,7 @@ pub fn Bellows.pump(edit self, torque: Fraction, opening: Fraction) {
 
 // Flow through a small hole goes as the square root of the pressure.
 fn Bellows.demand_nl(self, opening: Fraction) -> Size {
-  fixed.times(fixed.times(valve_nl_per_ms, opening), fixed.sqrt(@pressure()))
+  fraction.times(fraction.times(valve_nl_per_ms, opening), fraction.sqrt(@pressure()))
 }
 
 // Feeds the whistle for a millisecond. Returns false, and gives nothing, if there's too little air.

@@ -1,4 +1,4 @@
-import ./fixed
+import ./fraction
 import ./machine { StepMs }
 import ./misfit { Impossible }
 import ./plain
@@ -33,8 +33,8 @@ test "the valve is open exactly while the notes last, across a change of tracks"
 
 test "the beak opens just after the valve, and shuts in a pause" {
   frames = frames_of("phrase a\nnote C7 100, pause 100")
-  expect frames[15].valve == fixed.one and frames[15].beak < fixed.percent(70)
-  expect frames[80].beak > fixed.percent(99) and frames[200].beak < fixed.percent(1)
+  expect frames[15].valve == fraction.one and frames[15].beak < fraction.percent(70)
+  expect frames[80].beak > fraction.percent(99) and frames[200].beak < fraction.percent(1)
 }
 
 test "a phrase that empties the bellows is reported, and larger ones can sing it" {
@@ -90,7 +90,7 @@ test "more tracks can leave a song with little air to spare short of it" {
 test "a trill with three steps to a shake goes up in one, and down in two" {
   frames = frames_of("phrase a\ntrill C7 C#7 300 20")
   for shake in 0..20 {
-    expect [0, 5, 10, 15].map(ms => frames[15 * shake + ms].piston / fixed.one)
+    expect [0, 5, 10, 15].map(ms => frames[15 * shake + ms].piston / fraction.one)
       == [170, 180, 175, 170]
   }
 }

@@ -2,20 +2,20 @@
 // governor holds the speed steady, so the spring's weakening shows only in the bellows.
 import ./bellows { Bellows }
 import ./faithful { is_shut }
-import ./fixed { Fraction }
+import ./fraction { Fraction }
 import ./follower { Height }
 import ./machine { Machine, StepMs, steps_per_turn }
 import ./stack { Stack }
 import ./tape { Span, valve_open }
 
 // The spring has one turn of the stack in it for each track, and ends with this much of its torque.
-const unwound_torque = fixed.percent(70)
+const unwound_torque = fraction.percent(70)
 
 // A light wire joins the valve's lever to the beak, which lags by about this long.
 const beak_lag_ms = 8
 
-// A height, with fixed.bits binary places.
-pub type FineHeight = Int where 0 <= it <= 255 * fixed.one
+// A height, with fraction.bits binary places.
+pub type FineHeight = Int where 0 <= it <= 255 * fraction.one
 
 pub data Frame {
   ms: Size,
@@ -65,7 +65,7 @@ pub fn play<E>(cams: Stack, box: Machine, visit: fn(Frame) fails E) {
       valve = height_between(here.valve, next.valve, within_step, box.step_ms) / valve_open
       proof is_within_step(step, within_step, box.step_ms)
       proof is_within_span(cams.tracks[track].span, step, within_step, box.step_ms)
-      torque = fixed.between(fixed.one, unwound_torque, fixed.ratio(ms, wound_ms))
+      torque = fraction.between(fraction.one, unwound_torque, fraction.ratio(ms, wound_ms))
 
       air.pump(torque, valve)
       has_air = air.blow(valve)
@@ -94,7 +94,11 @@ fn height_between(from: Height, to: Height, since_ms: Size, step_ms: StepMs) -> 
   require since_ms < step_ms
   claim (result - exact_height(from, to, since_ms, step_ms)).abs() <= 256 by { cases step_ms }
 
-  fixed.between(Int(from) * fixed.one, Int(to) * fixed.one, fixed.ratio(since_ms, step_ms))
+  fraction.between(
+    Int(from) * fraction.one,
+    Int(to) * fraction.one,
+    fraction.ratio(since_ms, step_ms),
+  )
 }
 
 // Every frame goes through here, since a claim can't name the calls of `visit` itself.
@@ -116,7 +120,7 @@ spec fn is_on_its_track(frame: Frame, cams: Stack, step_ms: StepMs) -> Bool {
 // for each of their milliliters, and 700 ms more.
 spec fn is_full_if_rested(frame: Frame, valve: [Height], box: Machine) -> Bool {
   if rest_ms(valve, frame.ms + 1, box.step_ms) >= 100 * box.bellows_ml + 700 {
-    frame.fullness == fixed.one
+    frame.fullness == fraction.one
   }
 }
 

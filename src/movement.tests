@@ -13,8 +13,9 @@ fn frames_of(cams: Stack, box: Machine) -> List<Frame> {
 test "the piston and the valve move evenly between two steps" {
   built = bird.build(song.parse("step 4\nphrase a\nslide C7 D7 24"))
   frames = frames_of(built.cams, built.machine)[..5]
-  expect frames.map(frame => frame.piston * 100 / fixed.one) == [17000, 17075, 17150, 17225, 17300]
-  expect frames.map(frame => fixed.rounded(4500, frame.valve)) == [0, 375, 750, 1125, 1500]
+  expect frames.map(frame => frame.piston * 100 / fraction.one)
+    == [17000, 17075, 17150, 17225, 17300]
+  expect frames.map(frame => fraction.rounded(4500, frame.valve)) == [0, 375, 750, 1125, 1500]
 }
 
 // The height of a cam's edge at any angle, which may be between two degrees.

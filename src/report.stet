@@ -2,7 +2,7 @@
 import io
 import unicode
 import ./bird { Bird }
-import ./fixed { Fraction }
+import ./fraction { Fraction }
 import ./machine { steps_per_turn }
 import ./stack { Cam }
 
@@ -57,7 +57,7 @@ pub fn plan(built: Bird) -> Text {
       tally.tracks(),
       "{tally.chirps}",
       "{tally.breaths}",
-      if tally.least_air is some(air) { "{fixed.rounded(100, air)}%" } else { "-" },
+      if tally.least_air is some(air) { "{fraction.rounded(100, air)}%" } else { "-" },
     ])
   }
 
@@ -103,12 +103,12 @@ pub fn motion(built: Bird, add: fn([u8]) fails io.Error) {
     columns = [
       frame.ms,
       frame.track + 1,
-      frame.piston / fixed.one,
-      fixed.rounded(100, frame.valve),
-      fixed.rounded(beak_open_degrees, frame.beak),
+      frame.piston / fraction.one,
+      fraction.rounded(100, frame.valve),
+      fraction.rounded(beak_open_degrees, frame.beak),
       Int(frame.breath is not none),
-      fixed.rounded(100, frame.fullness),
-      fixed.rounded(100, frame.torque),
+      fraction.rounded(100, frame.fullness),
+      fraction.rounded(100, frame.torque),
     ]
 
     add(columns.map(number => "{number}").join(",") + "\n")

@@ -2,7 +2,7 @@
 // millisecond and ramped in between, which leaves two table lookups for each sample.
 import math { tau }
 import random
-import ./fixed { Fraction }
+import ./fraction { Fraction }
 import ./movement { FineHeight, Frame }
 import ./pitch
 
@@ -10,17 +10,17 @@ pub const samples_per_ms = 48
 pub type Samples = [i16; samples_per_ms]
 
 // The share of the pipe's ringing that's left after a millisecond without air.
-const ring = fixed.percent(70)
+const ring = fraction.percent(70)
 
 // It has died away to nothing after this long.
 pub const ring_out_ms = 40
 
 // A pipe sounds flat when it's blown softly. With no air it would be this share of its pitch.
-const unblown_pitch = fixed.percent(99)
+const unblown_pitch = fraction.percent(99)
 
 // How loud the jet's hiss and the feeder's breath are. With the tone they stay within 16 bits.
-const hiss_level = fixed.percent(3)
-const breath_level = fixed.percent(6)
+const hiss_level = fraction.percent(3)
+const breath_level = fraction.percent(6)
 const tone_peak = 22_000
 const noise_peak = 30_000
 
@@ -82,24 +82,29 @@ pub fn Whistle.ring_out(edit self) -> Samples { @move_toward(Voice { speed: @voi
 
 // The sound that the whistle would settle on if the movement stayed as it is.
 fn voice_of(frame: Frame) -> Voice {
-  jet = fixed.times(frame.valve, fixed.sqrt(frame.pressure))
+  jet = fraction.times(frame.valve, fraction.sqrt(frame.pressure))
 
   // A breath swells and fades.
-  inhaling = if frame.breath is some(part) { 4 * fixed.times(part, fixed.one - part) } else { 0 }
+  inhaling = if frame.breath is some(part) {
+    4 * fraction.times(part, fraction.one - part)
+  } else {
+    0
+  }
+
   Voice {
     speed: speed_at(frame.piston, jet),
     tone: jet,
-    noise: fixed.times(jet, hiss_level) + fixed.times(inhaling, breath_level),
+    noise: fraction.times(jet, hiss_level) + fraction.times(inhaling, breath_level),
   }
 }
 
 fn speed_at(piston: FineHeight, jet: Fraction) -> Speed {
   claim is_in_tune(result, piston)
 
-  length = pitch.full_length * fixed.one - piston
-  hertz = pitch.hertz_times_length * fixed.one * fixed.one / length
-  blown_hertz = fixed.times(hertz, fixed.between(unblown_pitch, fixed.one, jet))
-  speed = (blown_hertz << (32 - fixed.bits)) / (1000 * samples_per_ms)
+  length = pitch.full_length * fraction.one - piston
+  hertz = pitch.hertz_times_length * fraction.one * fraction.one / length
+  blown_hertz = fraction.times(hertz, fraction.between(unblown_pitch, fraction.one, jet))
+  speed = (blown_hertz << (32 - fraction.bits)) / (1000 * samples_per_ms)
   prove is_in_tune(speed, piston) by {
     prove hertz >= 1046 * 65536
     prove 9895 * 65536 * hertz * length <= 10000 * 48_000 * speed * length
@@ -115,8 +120,8 @@ fn Whistle.move_toward(edit self, settled: Voice) -> Samples {
   from = @voice
   @voice = Voice {
     speed: settled.speed,
-    tone: fixed.between(settled.tone, from.tone, ring),
-    noise: fixed.between(settled.noise, from.noise, ring),
+    tone: fraction.between(settled.tone, from.tone, ring),
+    noise: fraction.between(settled.noise, from.noise, ring),
   }
 
   noise_start = @elapsed_ms % noise_ms * samples_per_ms
@@ -136,7 +141,7 @@ fn render(from: Voice, to: Voice, hiss: [i16], edit phase: u32) -> Samples {
     phase = phase +% u32.wrap(from.speed + speed_step * i)
     tone = Int(wave[phase >> (32 - wave_bits)]) * (from.tone + tone_step * i)
     air = Int(hiss[i]) * (from.noise + noise_step * i)
-    samples[i] = i16((tone + air) >> fixed.bits)
+    samples[i] = i16((tone + air) >> fraction.bits)
   }
 
   samples

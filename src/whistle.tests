@@ -43,11 +43,11 @@ fn frame_with(height: u8, valve: Fraction, pressure: Fraction, breath: Fraction?
   Frame {
     ms: 0,
     track: 0,
-    piston: Int(height) * fixed.one,
+    piston: Int(height) * fraction.one,
     valve,
     beak: 0,
-    torque: fixed.one,
-    fullness: fixed.one,
+    torque: fraction.one,
+    fullness: fraction.one,
     pressure,
     breath,
     is_out_of_air: false,
@@ -126,5 +126,5 @@ test "the sound of slides, trills and breaths matches a plain version" {
 }
 
 test "the loudest tone, hiss and breath together fit in a sample" {
-  expect peak(wave) + fixed.times(peak(noise), hiss_level + breath_level) < 32_767
+  expect peak(wave) + fraction.times(peak(noise), hiss_level + breath_level) < 32_767
 }

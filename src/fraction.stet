@@ -1,4 +1,5 @@
-// The simulation uses integers only, so that it gives the same bytes on every machine.
+// Fixed-point arithmetic. The simulation uses integers only, so that it gives the same bytes on
+// every machine.
 
 pub const bits = 16
 pub const one = 1 << bits
