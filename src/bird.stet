@@ -52,8 +52,9 @@ pub fn build(written: Song) -> Bird {
   strips = tape.unroll(arranged)
   proof tape.plays_the_song(strips, arranged, written)
   cams = match box.changes {
-    :free => stack.cut(strips, split.split(strips, arranged.places, box), box.shift_steps)
-    :fixed => stack.cut_turns(strips, arranged.steps(), box.shift_steps)
+    :free =>
+      stack.cut_for_free_changes(strips, split.split(strips, arranged.places, box), box.shift_steps)
+    :fixed => stack.cut_for_fixed_changes(strips, arranged.steps(), box.shift_steps)
   }
 
   built = Bird {

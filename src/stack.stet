@@ -79,7 +79,8 @@ pub fn is_valid_split(strips: Tape, spans: [Span], shift: ShiftSteps) -> Bool {
     }
 }
 
-pub fn cut(strips: Tape, spans: [Span], shift: ShiftSteps) -> Stack {
+// Cuts a track from each span of a tape.
+pub fn cut_for_free_changes(strips: Tape, spans: [Span], shift: ShiftSteps) -> Stack {
   proved require is_valid_split(strips, spans, shift)
   require is_valid_split(strips, spans, shift)
   claim result.follower == strips.piston.follower and result.shift == shift
@@ -97,8 +98,8 @@ pub fn cut(strips: Tape, spans: [Span], shift: ShiftSteps) -> Stack {
 
   tracks = spans.map(span => Track {
     span,
-    piston: cut_cam(strips.piston, span),
-    valve: cut_cam(strips.valve, span),
+    piston: cam_for_free_changes(strips.piston, span),
+    valve: cam_for_free_changes(strips.valve, span),
   })
 
   cams = Stack { follower: strips.piston.follower, shift, changes: :free, tracks }
@@ -107,7 +108,7 @@ pub fn cut(strips: Tape, spans: [Span], shift: ShiftSteps) -> Stack {
 }
 
 // Cuts a track from each turn of a tape, for a song that ends somewhere in the last.
-pub fn cut_turns(strips: Tape, steps: Size, shift: ShiftSteps) -> Stack {
+pub fn cut_for_fixed_changes(strips: Tape, steps: Size, shift: ShiftSteps) -> Stack {
   proved require strips.steps() == steps.round_up(360)
   proved require rests_in_changes(strips.piston.heights, strips.piston.heights[0], shift)
   proved require rests_in_changes(strips.valve.heights, 0, shift)
@@ -122,8 +123,8 @@ pub fn cut_turns(strips: Tape, steps: Size, shift: ShiftSteps) -> Stack {
     (start, end) = (turn * steps_per_turn, (turn + 1) * steps_per_turn)
     Track {
       span: Span { start, end: min(end, steps) },
-      piston: cut_turn(strips.piston, start),
-      valve: cut_turn(strips.valve, start),
+      piston: cam_for_fixed_changes(strips.piston, start),
+      valve: cam_for_fixed_changes(strips.valve, start),
     }
   })
 
@@ -133,7 +134,7 @@ pub fn cut_turns(strips: Tape, steps: Size, shift: ShiftSteps) -> Stack {
 }
 
 // A turn of a strip closes a wheel by itself, if it ends at the height where it began.
-fn cut_turn(strip: Profile, start: Size) -> Cam {
+fn cam_for_fixed_changes(strip: Profile, start: Size) -> Cam {
   require start + steps_per_turn < strip.heights.size
   claim every angle in 0..360 { result[angle] == strip.heights[start + angle] }
   claim if strip.heights[start + 360] == strip.heights[start] {
@@ -163,7 +164,7 @@ proof fn gives_back(cams: Stack, strips: Tape) {
 }
 
 // Wraps a part of a strip round a wheel, and closes the wheel with an even ramp.
-fn cut_cam(strip: Profile, span: Span) -> Cam {
+fn cam_for_free_changes(strip: Profile, span: Span) -> Cam {
   require span.start <= span.end < strip.heights.size
   require steps_per_turn - (span.end - span.start)
     >= max(1, strip.follower.steps_needed(strip.heights[span.end], strip.heights[span.start]))
@@ -212,7 +213,7 @@ pub fn Stack.read(self, step: Size) -> Reading {
 // Turning the stack plays back the tape, at every step.
 pub proof fn plays_the_tape(strips: Tape, spans: [Span], shift: ShiftSteps, step: Size) {
   require is_valid_split(strips, spans, shift), step <= strips.steps()
-  claim if cut(strips, spans, shift) returns cams {
+  claim if cut_for_free_changes(strips, spans, shift) returns cams {
     cams.read(step).piston == strips.piston.heights[step]
       and cams.read(step).valve == strips.valve.heights[step]
   }

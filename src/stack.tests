@@ -9,7 +9,7 @@ fn stack_of(text: Str) -> Stack {
   written = song.parse(text)
   strips = samples.tape_of(text)
   spans = split.split(strips, score.arrange(written).places, written.machine)
-  cut(strips, spans, written.machine.shift_steps)
+  cut_for_free_changes(strips, spans, written.machine.shift_steps)
 }
 
 test "the unused part of a cam is an even ramp back to its start" {
