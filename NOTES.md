@@ -74,7 +74,7 @@ None.
   of tracks, and air. Only the first round that finds any is reported.
 - The first round judges a silence at its longest, and a song's length with pauses at their shortest.
   Tracks and air are judged after stretching, so a song may be told that it needs over 256 tracks.
-- With free changes, the second round names the phrases in each stretch that stops the song and has
+- With free changes, the second round names the phrases in each run of sounds that stops the song and has
   no pause to change in. It "would fit a track alone" if its degrees, plus those that the piston
   needs from its last pitch back to its first (at least one), come to 360 or fewer.
 - With fixed changes, the second round names only the phrase where the first chirp starts that can't

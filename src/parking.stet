@@ -7,7 +7,7 @@ pub data Park { height: Height, shift: ShiftSteps }
 // A song starts with a sound, or else with the silence before one.
 fn park_for(entries: [Entry], box: Machine) -> Park? {
   if box.changes is :free { return none }
-  first_sound = entries.get(0)?.stroke else entries.get(1)?.stroke
+  first_sound = entries.get(0)?.sweep else entries.get(1)?.sweep
   Park { height: first_sound?.from else 0, shift: box.shift_steps }
 }
 
@@ -25,13 +25,13 @@ fn slot_of(entries: [Entry], at: Size, park: Park, lever: Follower) -> Slot {
     longest: entry.longest(),
   }
 
-  sung = entry.stroke else return slot
-  if entries.get(at - 1)?.stroke is none {
+  sung = entry.sweep else return slot
+  if entries.get(at - 1)?.sweep is none {
     slot.first_angle = lever.steps_needed(park.height, sung.from)
   }
 
   slot.last_angle = steps_per_turn - park.shift - slot.shortest
-  if entries.get(at + 1)?.stroke is none {
+  if entries.get(at + 1)?.sweep is none {
     slot.last_angle -= lever.steps_needed(sung.height_after(sung.legs), park.height)
   }
 
@@ -72,8 +72,8 @@ fn fit_changes(written: Song, timeline: Timeline, park: Park) -> List<Size> {
 
 fn chirp_in_the_way(written: Song, entries: [Entry], slots: [Slot]) -> Misfit {
   var first = schedule.first_to_fail(slots), last = first
-  while entries.get(first - 1)?.stroke is not none { first -= 1 }
-  while entries.get(last + 1)?.stroke is not none { last += 1 }
+  while entries.get(first - 1)?.sweep is not none { first -= 1 }
+  while entries.get(last + 1)?.sweep is not none { last += 1 }
 
   start = (schedule.earliest(slots[..first]) else panic("all before it fit"))[first]
   end = start + entries[last].end.step - entries[first].start.step
@@ -134,7 +134,7 @@ spec fn entries_fit(entries: [Entry], times: [Size], park: Park?, lever: Followe
 }
 
 spec fn sounds_are_rigid(entries: [Entry]) -> Bool {
-  every entry in entries { entry.stroke is none or entry.end.spare == entry.start.spare }
+  every entry in entries { entry.sweep is none or entry.end.spare == entry.start.spare }
 }
 
 spec fn is_slot_of(slot: Slot, entries: [Entry], at: Int, park: Park, lever: Follower) -> Bool {

@@ -24,10 +24,10 @@ pub data Stretch { line_number: Int, start: Size, end: Size, gain: Size }
 
 // The piston goes back and forth between two heights, in legs that are equal to within a step. A
 // slide has one leg.
-pub data Stroke { from: Height, to: Height, legs: Count }
+pub data Sweep { from: Height, to: Height, legs: Count }
 
 // A sound, or all the silence between two sounds.
-pub data Cue { stroke: Stroke?, start: Size, end: Size }
+pub data Cue { sweep: Sweep?, start: Size, end: Size }
 
 pub type Score {
   pub readonly follower: Follower,
@@ -44,7 +44,7 @@ pub type Score {
 
   // No two pauses touch.
   claim every at, cue in @cues {
-    cue.stroke is not none or at == 0 or @cues[at - 1].stroke is not none
+    cue.sweep is not none or at == 0 or @cues[at - 1].sweep is not none
   }
 
   // Each is long enough for the piston's moves and the valve's.
@@ -63,14 +63,14 @@ pub fn Score.steps_to_cut(self) -> Size {
   if @park is none { @steps() } else { @steps().round_up(steps_per_turn) }
 }
 
-pub fn Stroke.height_after(self, legs: Int) -> Height {
+pub fn Sweep.height_after(self, legs: Int) -> Height {
   if legs % 2 == 0 { @from } else { @to }
 }
 
 // Sounds that touch are slurred. The first gives up this many steps, so that the second can start
 // on time and on pitch.
-pub fn Stroke.slur_steps(self, next: Stroke?, lever: Follower) -> Size {
-  claim result == steps_between(path_of_stroke(self), path_of_stroke(next), lever)
+pub fn Sweep.slur_steps(self, next: Sweep?, lever: Follower) -> Size {
+  claim result == steps_between(path_of_sweep(self), path_of_sweep(next), lever)
 
   if next is some(touching) { lever.steps_needed(@height_after(@legs), touching.from) } else { 0 }
 }
@@ -100,7 +100,7 @@ pub fn arrange(written: Song) -> Score {
   proof if park is none { written_times_fit(timeline, times) }
   proof times_every_gesture(timeline, times)
   cues = List.filled_by(entries.size, at => Cue {
-    stroke: entries[at].stroke,
+    sweep: entries[at].sweep,
     start: times[at],
     end: times[at + 1],
   })
@@ -182,8 +182,8 @@ fn lay_out(written: Song) -> (Timeline, List<Passage>) {
 }
 
 // Returns none for a pause, and for a sound that's out of range.
-fn stroke_of(sound: Sound) -> Stroke? {
-  claim if result is not none { path_of_stroke(result) == path_of(sound) }
+fn sweep_of(sound: Sound) -> Sweep? {
+  claim if result is not none { path_of_sweep(result) == path_of(sound) }
   claim (result is none) == (sound is :pause or unplayable_pitch(sound) is not none)
 
   (from, to, legs) = match sound {
@@ -192,14 +192,14 @@ fn stroke_of(sound: Sound) -> Stroke? {
     :trill(from, to, shakes) => (from, to, 2 * shakes)
   }
 
-  Stroke { from: try pitch.height_of(from), to: try pitch.height_of(to), legs }
+  Sweep { from: try pitch.height_of(from), to: try pitch.height_of(to), legs }
 }
 
 fn steps_needed(entries: [Entry], at: Size, lever: Follower) -> Int {
   claim result == entry_needs(entries, at, lever)
 
-  (before, after) = (entries.get(at - 1)?.stroke, entries.get(at + 1)?.stroke)
-  sung = entries[at].stroke else {
+  (before, after) = (entries.get(at - 1)?.sweep, entries.get(at + 1)?.sweep)
+  sung = entries[at].sweep else {
     // The piston has the whole of a pause to get to the next sound.
     return max(1, if before is some(previous) { previous.slur_steps(after, lever) } else { 0 })
   }
@@ -255,7 +255,7 @@ pub spec fn has_cue(cues: [Cue], gestures: [Gesture], timing: Timing, at: Int) -
   if at < 0 or at >= gestures.size { return false }
   cue = cues.get(cue_count(gestures[..at + 1]) - 1) else return false
   (start, end) = (timing.step(at), timing.step(at + 1))
-  path_of_stroke(cue.stroke) == path_of(gestures[at].sound)
+  path_of_sweep(cue.sweep) == path_of(gestures[at].sound)
     and if gestures[at].sound is :pause {
       cue.start <= start and end <= cue.end
     } else {
@@ -280,7 +280,7 @@ spec fn is_playable(entries: [Entry], at: Int, lever: Follower) -> Bool {
 }
 
 spec fn entry_path(entries: [Entry], at: Int) -> Path? {
-  if 0 <= at < entries.size { path_of_stroke(entries[at].stroke) } else { none }
+  if 0 <= at < entries.size { path_of_sweep(entries[at].sweep) } else { none }
 }
 
 spec fn entry_needs(entries: [Entry], at: Int, lever: Follower) -> Int {
@@ -297,14 +297,14 @@ spec fn most_steps(entry: Entry) -> Int {
   entry.end.step - entry.start.step + entry.end.spare - entry.start.spare
 }
 
-pub spec fn path_of_stroke(stroke: Stroke?) -> Path? {
-  sung = try stroke
+pub spec fn path_of_sweep(sweep: Sweep?) -> Path? {
+  sung = try sweep
   Path { from: sung.from, to: sung.to, legs: sung.legs }
 }
 
 // It's none for a pause, and beyond either end of the song.
 pub spec fn path_at(cues: [Cue], at: Int) -> Path? {
-  if 0 <= at < cues.size { path_of_stroke(cues[at].stroke) } else { none }
+  if 0 <= at < cues.size { path_of_sweep(cues[at].sweep) } else { none }
 }
 
 pub spec fn steps_between(before: Path?, after: Path?, lever: Follower) -> Int {

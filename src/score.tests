@@ -15,9 +15,9 @@ fn misfits_in(text: Str) -> List<(Int, Reason)> {
 test "pauses that touch are one silence, even across phrases" {
   score = score_of("phrase a\nnote C7 50, pause 20\nphrase b\npause 30, trill C7 D7 100 2")
   expect score.cues == [
-    Cue { stroke: Stroke { from: 170, to: 170, legs: 1 }, start: 0, end: 10 },
-    Cue { stroke: none, start: 10, end: 20 },
-    Cue { stroke: Stroke { from: 170, to: 189, legs: 4 }, start: 20, end: 40 },
+    Cue { sweep: Sweep { from: 170, to: 170, legs: 1 }, start: 0, end: 10 },
+    Cue { sweep: none, start: 10, end: 20 },
+    Cue { sweep: Sweep { from: 170, to: 189, legs: 4 }, start: 20, end: 40 },
   ]
   expect score.places.map(place => (place.start, place.end)) == [(0, 14), (14, 40)]
 }

@@ -70,22 +70,21 @@ pub fn split(strips: Tape, places: [Place], box: Machine) -> List<Span> {
   spans
 }
 
-// Carries on a search that has stopped, and returns the phrases in each stretch that stops it.
+// Carries on a search that has stopped, and returns the phrases in each run that stops it. A run is
+// a series of sounds with no pause between them that's long enough to change tracks in.
 fn Search.unbroken_phrases(edit self, places: [Place], box: Machine) -> List<Misfit> {
   var misfits = List<Misfit>()
   while @reach < @strips.steps() {
-    stretch = @skip_unbroken_stretch()
-    (from_ms, to_ms) = (stretch.start * box.step_ms, stretch.end * box.step_ms)
-    reason: misfit.Reason = if @strips.fits_one_turn(stretch) {
+    run = @skip_unbroken_run()
+    (from_ms, to_ms) = (run.start * box.step_ms, run.end * box.step_ms)
+    reason: misfit.Reason = if @strips.fits_one_turn(run) {
       :hemmed_in(from_ms, to_ms)
     } else {
       :no_pause(from_ms, to_ms, box.shift_steps * box.step_ms)
     }
 
     for place in places {
-      if place.start < stretch.end and stretch.start < place.end {
-        misfits.push(place.misfit(reason))
-      }
+      if place.start < run.end and run.start < place.end { misfits.push(place.misfit(reason)) }
     }
 
     @explore()
@@ -157,10 +156,10 @@ fn Search.best_route_to(self, end: Size) -> Route? {
   best
 }
 
-// Returns the stretch that stopped the search, and starts again in the silence after it, so that
-// any later ones are reported too. Silence alone never stops it: two shifts and the longest way
-// back for the piston come to less than a turn.
-fn Search.skip_unbroken_stretch(edit self) -> Span {
+// Returns the run that stopped the search, and starts again in the silence after it, so that any
+// later ones are reported too. Silence alone never stops it: two shifts and the longest way back
+// for the piston come to less than a turn.
+fn Search.skip_unbroken_run(edit self) -> Span {
   valve = @strips.valve.heights
   opened = @reach + (valve[@reach..].find_where(height => height > 0) else panic("it's a sound"))
   resumed = opened + (@risks[opened..].find_where(risk => risk is not none) else panic("songs end"))
@@ -258,7 +257,7 @@ spec fn Search.knows_endings(self) -> Bool {
     and every end, risk in @risks { (risk is not none) == may_end(@strips, @shift, end) }
 }
 
-// Every step so far has its best route. That's true until the search skips a stretch.
+// Every step so far has its best route. That's true until the search skips a run.
 spec fn Search.is_exact(self) -> Bool {
   @knows_endings()
     and @reach < @routes.size <= @risks.size

@@ -51,7 +51,7 @@ test "a long silence runs over blank tracks" {
   expect spans_of("phrase a\nnote C7 50, pause 5000, note C7 50").size == 3
 }
 
-test "each stretch that's too long is reported, and no other phrase" {
+test "each run of sounds that's too long is reported, and no other phrase" {
   long = "note C7 2000, pause 100"
   expect misfits_in("phrase a\n{long}\nphrase b\nnote C7 1500, pause 100\nphrase c\n{long}")
     == [("a", :no_pause(0, 2000, 50)), ("c", :no_pause(3700, 5700, 50))]
@@ -64,20 +64,20 @@ test "the phrases that the box has no track for are reported" {
 }
 
 // Where the sounds start and end, if those with no room for a shift between them count as one.
-fn unbroken_stretches(written: Song) -> List<(Int, Int)> {
-  var stretches = List<(Int, Int)>()
+fn unbroken_runs(written: Song) -> List<(Int, Int)> {
+  var runs = List<(Int, Int)>()
   for timed in plain.timetable(written).filter(timed => timed.sound != :pause) {
-    if stretches.last() is some((_, end)) and timed.start - end < written.machine.shift_steps {
-      stretches[stretches.size - 1].1 = timed.end
+    if runs.last() is some((_, end)) and timed.start - end < written.machine.shift_steps {
+      runs[runs.size - 1].1 = timed.end
     } else {
-      stretches.push((timed.start, timed.end))
+      runs.push((timed.start, timed.end))
     }
   }
 
-  stretches
+  runs
 }
 
-// A stretch fits a track alone if that leaves the piston time to get back to its first pitch.
+// A run fits a track alone if that leaves the piston time to get back to its first pitch.
 fn reason_for(written: Song, start: Int, end: Int) -> Reason {
   box = written.machine
   inside = plain.timetable(written).filter(timed => start <= timed.start and timed.end <= end)
@@ -87,11 +87,11 @@ fn reason_for(written: Song, start: Int, end: Int) -> Reason {
   :no_pause(start * box.step_ms, end * box.step_ms, box.shift_steps * box.step_ms)
 }
 
-// Once a stretch has stopped the song, a later one may or may not fit, by how the first is mended.
+// Once a run has stopped the song, a later one may or may not fit, by how the first is mended.
 // It's sure not to if it takes a whole turn.
-fn expect_stretches_named(written: Song, stopped_at: Int, found: [(Text, Reason)]) {
+fn expect_runs_named(written: Song, stopped_at: Int, found: [(Text, Reason)]) {
   var expected = List<(Text, Reason)>()
-  for (start, end) in unbroken_stretches(written).filter(((_, end)) => end > stopped_at) {
+  for (start, end) in unbroken_runs(written).filter(((_, end)) => end > stopped_at) {
     reason = reason_for(written, start, end)
     if expected.is_empty() or end - start >= 360 or found.any(((_, given)) => given == reason) {
       for index, place in plain.places(written) {
@@ -112,7 +112,7 @@ fn expect_plain_verdict(text: Str) {
   (strips, tracks) = (samples.tape_of(text), written.machine.tracks)
   reaches = plain.reaches(strips, written.machine.shift_steps)
   needed = reaches.find(strips.steps()) else {
-    expect_stretches_named(written, reaches[reaches.size - 1], misfits_in(text))
+    expect_runs_named(written, reaches[reaches.size - 1], misfits_in(text))
     return
   }
 

@@ -4,7 +4,7 @@ import ./faithful { Path, leg_end, makes_leg, next_change, rests_in_changes }
 import ./song { Song }
 import ./follower { Follower, Height, Profile, leap_steps }
 import ./machine { steps_per_turn }
-import ./score { Park, Score, Stroke, path_at, path_of_stroke }
+import ./score { Park, Score, Sweep, path_at, path_of_sweep }
 
 // The valve is shut at a height of 0, and wide open at this one.
 pub const valve_open: Height = 45
@@ -15,7 +15,7 @@ pub type Tape { pub readonly piston: Profile, pub readonly valve: Profile }
 
 pub fn Tape.steps(self) -> Size { @piston.steps() }
 
-// The stretch of the tape that one track plays, including the heights at both ends.
+// The part of the tape that one track plays, including the heights at both ends.
 pub data Span { start: Size, end: Size }
 
 // A cam is a wheel, so the part that the song doesn't use has to lead back to where it began.
@@ -107,7 +107,7 @@ fn piston_profile(arranged: Score) -> Profile {
   claim is_parked(result.heights, arranged.park)
 
   cues = arranged.cues
-  first_sound = cues.first_where(cue => cue.stroke is not none)?.stroke
+  first_sound = cues.first_where(cue => cue.sweep is not none)?.sweep
   var piston = Profile(arranged.follower, first_sound?.from else 0)
   for at, cue in cues {
     spec reached = if at == cues.size and path_at(cues, at - 1) is none { at - 1 } else { at }
@@ -133,9 +133,9 @@ fn piston_profile(arranged: Score) -> Profile {
         and score.is_clear(cues, at + 1, park, arranged.follower)
     }
 
-    next = cues.get(at + 1)?.stroke
-    if cue.stroke is some(stroke) {
-      add_sound(edit piston, stroke, next, cue.end - cue.start)
+    next = cues.get(at + 1)?.sweep
+    if cue.sweep is some(sweep) {
+      add_sound(edit piston, sweep, next, cue.end - cue.start)
     } else if next is some(awaited) {
       add_silence(edit piston, awaited.from, cue.end, arranged.park)
     }
@@ -188,46 +188,46 @@ spec fn has_time_for_silence(piston: Profile, to: Height, end: Size, park: Park?
 }
 
 // Adds each leg of a sound, and then the slur to the next one if they touch.
-fn add_sound(edit piston: Profile, stroke: Stroke, next: Stroke?, steps: Size) {
-  spec path = Path { from: stroke.from, to: stroke.to, legs: stroke.legs }
-  proved require piston.last() == stroke.from
-  proved require steps >= score.least_steps(none, path, path_of_stroke(next), piston.follower)
+fn add_sound(edit piston: Profile, sweep: Sweep, next: Sweep?, steps: Size) {
+  spec path = Path { from: sweep.from, to: sweep.to, legs: sweep.legs }
+  proved require piston.last() == sweep.from
+  proved require steps >= score.least_steps(none, path, path_of_sweep(next), piston.follower)
   claim piston.follower == old piston.follower and piston.steps() == (old piston).steps() + steps
   claim (old piston.heights).is_prefix_of(piston.heights)
-  claim piston.last() == (next?.from else stroke.height_after(stroke.legs))
+  claim piston.last() == (next?.from else sweep.height_after(sweep.legs))
   claim faithful.piston_plays(
     piston.heights,
     piston.follower,
     path,
-    path_of_stroke(next),
+    path_of_sweep(next),
     (old piston).steps(),
     piston.steps(),
   )
 
-  slur_steps = stroke.slur_steps(next, piston.follower)
-  add_stroke(edit piston, stroke, steps - slur_steps)
+  slur_steps = sweep.slur_steps(next, piston.follower)
+  add_sweep(edit piston, sweep, steps - slur_steps)
   piston.ramp_to(next?.from else piston.last(), slur_steps)
 }
 
-fn add_stroke(edit piston: Profile, stroke: Stroke, steps: Size) {
-  spec path = Path { from: stroke.from, to: stroke.to, legs: stroke.legs }
-  proved require piston.last() == stroke.from
+fn add_sweep(edit piston: Profile, sweep: Sweep, steps: Size) {
+  spec path = Path { from: sweep.from, to: sweep.to, legs: sweep.legs }
+  proved require piston.last() == sweep.from
   proved require steps >= path.legs * score.leg_steps(path, piston.follower)
   claim piston.follower == old piston.follower and piston.steps() == (old piston).steps() + steps
   claim (old piston.heights).is_prefix_of(piston.heights)
-  claim piston.last() == stroke.height_after(stroke.legs)
+  claim piston.last() == sweep.height_after(sweep.legs)
   claim every leg in 1..=path.legs {
     makes_leg(piston.heights, path, (old piston).steps(), piston.steps(), leg)
   }
 
   spec start = piston.steps()
-  for done in 0..stroke.legs {
+  for done in 0..sweep.legs {
     invariant piston.steps() == start + leg_end(steps, done, path.legs)
     invariant every leg in 1..=done { makes_leg(piston.heights, path, start, start + steps, leg) }
 
     proof legs_share_evenly(steps, done, path.legs, score.leg_steps(path, piston.follower))
-    leg_steps = steps * (done + 1) / stroke.legs - steps * done / stroke.legs
-    piston.ramp_to(stroke.height_after(done + 1), leg_steps)
+    leg_steps = steps * (done + 1) / sweep.legs - steps * done / sweep.legs
+    piston.ramp_to(sweep.height_after(done + 1), leg_steps)
   }
 }
 
@@ -277,7 +277,7 @@ fn valve_profile(arranged: Score) -> Profile {
     invariant every waiting in added..at {
       valve.steps() <= cues[waiting].start
         and cues[waiting].end <= cues[at - 1].end
-        and cues[waiting].stroke is not none
+        and cues[waiting].sweep is not none
     }
 
     invariant if arranged.park is some(park) {
@@ -288,10 +288,10 @@ fn valve_profile(arranged: Score) -> Profile {
     invariant added == at or path_at(cues, at) is not none
 
     prove if arranged.park is some(park) { score.is_clear(cues, at, park, arranged.follower) }
-    if cue.stroke is none {
+    if cue.sweep is none {
       valve.ramp_to(0, cue.end - cue.start)
       spec added = at + 1
-    } else if cues.get(at + 1)?.stroke is none {
+    } else if cues.get(at + 1)?.sweep is none {
       add_chirp(edit valve, cue.end - valve.steps())
       spec added = at + 1
     }

@@ -6,7 +6,7 @@ part of score
 data Mark { entries: Size, step: Size, spare: i128 }
 
 // A gesture as it was written, once for each time that it's repeated.
-data Entry { phrase: Size, line_number: Int, sound: Sound, stroke: Stroke?, start: Mark, end: Mark }
+data Entry { phrase: Size, line_number: Int, sound: Sound, sweep: Sweep?, start: Mark, end: Mark }
 
 fn Entry.shortest(self) -> Int { @end.step - @start.step }
 
@@ -75,7 +75,7 @@ fn Timeline.add(edit self, phrase: Size, line_number: Int, gesture: Gesture) {
     @entries[@entries.size - 1].end = end
   } else {
     sound = gesture.sound
-    @entries.push(Entry { phrase, line_number, sound, stroke: stroke_of(sound), start, end })
+    @entries.push(Entry { phrase, line_number, sound, sweep: sweep_of(sound), start, end })
   }
 
   if end.spare > start.spare { @ranges.push(Passage { line_number, start, end }) }
@@ -210,8 +210,8 @@ spec fn is_entry_of(
     and entry.start == marks[from]
     and entry.end == marks[to]
     and entry.start.entries == index
-    and (entry.stroke is none or path_of_stroke(entry.stroke) == path_of(entry.sound))
-    and (entry.stroke is none)
+    and (entry.sweep is none or path_of_sweep(entry.sweep) == path_of(entry.sound))
+    and (entry.sweep is none)
       == (entry.sound is :pause or unplayable_pitch(entry.sound) is not none)
     and (entry.sound is :pause or to == from + 1)
     and not joins(gestures, from)

@@ -130,7 +130,7 @@ test "a slur into a phrase too long for any box still needs its time" with scena
   })
 }
 
-test "a stretch that would fit a track alone is told so" with scenarios {
+test "a run of sounds that would fit a track alone is told so" with scenarios {
   with_tool(() => {
     expect refusal_of("phrase a\nslide C8 C6 1680, pause 500, note C8 500\n") == """
       songbird: line 1: phrase "a" is impossible to fit: 0 to 1680 ms would fit a track alone, but not with the pauses and pitches on either side
