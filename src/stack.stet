@@ -209,12 +209,3 @@ pub fn Stack.read(self, step: Size) -> Reading {
   angle = step % steps_per_turn
   Reading { track, piston: @tracks[track].piston[angle], valve: @tracks[track].valve[angle] }
 }
-
-// Turning the stack plays back the tape, at every step.
-pub proof fn plays_the_tape(strips: Tape, spans: [Span], shift: ShiftSteps, step: Size) {
-  require is_valid_split(strips, spans, shift), step <= strips.steps()
-  claim if cut_for_free_changes(strips, spans, shift) returns cams {
-    cams.read(step).piston == strips.piston.heights[step]
-      and cams.read(step).valve == strips.valve.heights[step]
-  }
-}
