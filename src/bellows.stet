@@ -2,7 +2,7 @@
 // lid keeps up the pressure while the feeder opens again. Each opening is one of the bird's
 // breaths. Air is counted in nanoliters.
 import ./fraction { Fraction }
-import ./machine { BellowsMl }
+import ./machine { BellowsMl, unwound_torque }
 
 const nl_per_ml = 1_000_000
 const feeder_nl = 4 * nl_per_ml
@@ -57,7 +57,9 @@ pub fn Bellows.breath(self) -> Fraction? {
 pub fn Bellows.pump(edit self, torque: Fraction, opening: Fraction) {
   require torque > back_torque
   claim @sung_nl == old @sung_nl and @capacity_nl == old @capacity_nl
-  claim if opening == 0 and torque >= fraction.percent(70) {
+
+  // Even the weakest spring keeps a rest on course to fill the bellows.
+  claim if opening == 0 and torque >= unwound_torque {
     @ms_to_fill() <= max(0, (old self).ms_to_fill() - 1)
   }
 
@@ -109,7 +111,7 @@ pub spec fn Bellows.has_rested(self, size: BellowsMl, rest_ms: Int) -> Bool {
   @capacity_nl == size * nl_per_ml and @ms_to_fill() <= max(0, 100 * size + 700 - rest_ms)
 }
 
-// The longest that a rest can take to fill the reservoir. With 70% of its torque, the spring still
+// The longest that a rest can take to fill the reservoir. At `unwound_torque`, the spring still
 // pushes 14,000 nl a millisecond, so a stroke and its breath are over within 400 ms.
 spec fn Bellows.ms_to_fill(self) -> Int {
   opaque

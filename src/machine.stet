@@ -1,5 +1,6 @@
 // The box that a song is cut for.
 import ./follower { Follower }
+import ./fraction
 
 // A cam has one height for each degree.
 pub const steps_per_turn = 360
@@ -9,6 +10,9 @@ pub const max_step_ms = 20
 pub const max_shift_steps = 45
 pub const min_bellows_ml = 5
 pub const max_bellows_ml = 1000
+
+// The spring has one turn of the stack in it for each track, and ends with this much of its torque.
+pub const unwound_torque = fraction.percent(70)
 
 pub type TrackCount = Int where 1 <= it <= max_tracks
 pub type StepMs = Int where 1 <= it <= max_step_ms

@@ -4,12 +4,9 @@ import ./bellows { Bellows }
 import ./faithful { is_shut }
 import ./fraction { Fraction }
 import ./follower { Height }
-import ./machine { Machine, StepMs, steps_per_turn }
+import ./machine { Machine, StepMs, steps_per_turn, unwound_torque }
 import ./stack { Stack }
 import ./tape { Span, valve_open }
-
-// The spring has one turn of the stack in it for each track, and ends with this much of its torque.
-const unwound_torque = fraction.percent(70)
 
 // A light wire joins the valve's lever to the beak, which lags by about this long.
 const beak_lag_ms = 8
