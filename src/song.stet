@@ -1,6 +1,8 @@
 // Reads a written song. README.md describes the notation.
 import ./faithful { gestures_on }
-import ./machine { Changes, Machine }
+import ./machine {
+  Changes, Machine, max_bellows_ml, max_shift_steps, max_step_ms, max_tracks, min_bellows_ml,
+}
 import ./pitch { Hertz }
 
 pub type Count = Int where it >= 1
@@ -92,18 +94,10 @@ pub fn Mistake.message(self) -> Text {
   }
 }
 
-// Every setting but `changes` is a number.
-table Setting | low: Int               | high: Int {
-  tracks      | 1                      | machine.max_tracks
-  step        | 1                      | machine.max_step_ms
-  shift       | 1                      | machine.max_shift_steps
-  climb       | 1                      | 255
-  fall        | 1                      | 255
-  bellows     | machine.min_bellows_ml | machine.max_bellows_ml
-}
+type Setting = tracks | step | shift | climb | fall | bellows | changes
 
 pub fn parse(text: Str) -> Song {
-  var song = Song { machine: Machine {}, phrases: [] }, given = List<Text>()
+  var song = Song { machine: Machine {}, phrases: [] }, given = List<Setting>()
 
   // A lone CR ends a line too, which `lines` doesn't know.
   with_lf = text.trim_prefix("\u{feff}").replace("\r\n", "\n").replace("\r", "\n")
@@ -131,19 +125,11 @@ fn without_comment(line: Str) -> Str {
   line
 }
 
-fn Song.add_line(edit self, number: Int, line: Str, edit given: List<Text>) {
+fn Song.add_line(edit self, number: Int, line: Str, edit given: List<Setting>) {
   words = line.words().list()
   first = words.first() else return
-  setting = Setting.from_name(first)
-  if setting is not none or first == "changes" {
-    if not @phrases.is_empty() { fail Mistake.late_setting }
-    if given.has(first) { fail Mistake.repeated_setting }
-    given.push(first)
-    if setting is some(numeric) {
-      set(edit @machine, numeric, words[1..])
-    } else {
-      @machine.changes = parse_changes(words[1..])
-    }
+  if Setting.from_name(first) is some(setting) {
+    @add_setting(setting, words[1..], edit given)
   } else if first == "phrase" {
     if words.size == 1 { fail Mistake.wrong_form("phrase NAME") }
     @phrases.push(Phrase { name: words[1..].join(" "), line_number: number, lines: [] })
@@ -154,20 +140,29 @@ fn Song.add_line(edit self, number: Int, line: Str, edit given: List<Text>) {
   }
 }
 
-fn set(edit settings: Machine, setting: Setting, words: [Str]) {
-  mistake = Mistake.bad_setting(setting.name, setting.low, setting.high)
+fn Song.add_setting(edit self, setting: Setting, words: [Str], edit given: List<Setting>) {
+  if not @phrases.is_empty() { fail Mistake.late_setting }
+  if given.has(setting) { fail Mistake.repeated_setting }
+  given.push(setting)
+
+  edit box = @machine
+  match setting {
+    :tracks => box.tracks = parse_number(setting, words, 1, max_tracks)
+    :step => box.step_ms = parse_number(setting, words, 1, max_step_ms)
+    :shift => box.shift_steps = parse_number(setting, words, 1, max_shift_steps)
+    :climb => box.follower.climb = parse_number(setting, words, 1, 255)
+    :fall => box.follower.fall = parse_number(setting, words, 1, 255)
+    :bellows => box.bellows_ml = parse_number(setting, words, min_bellows_ml, max_bellows_ml)
+    :changes => box.changes = parse_changes(words)
+  }
+}
+
+fn parse_number(setting: Setting, words: [Str], low: Int, high: Int) -> Int {
+  mistake = Mistake.bad_setting(setting.name, low, high)
   [word] = words else fail mistake
   value = word.to_int() else fail mistake
-  if value < setting.low or value > setting.high { fail mistake }
-
-  match setting {
-    :tracks => settings.tracks = value
-    :step => settings.step_ms = value
-    :shift => settings.shift_steps = value
-    :climb => settings.follower.climb = value
-    :fall => settings.follower.fall = value
-    :bellows => settings.bellows_ml = value
-  }
+  if value < low or value > high { fail mistake }
+  value
 }
 
 fn parse_changes(words: [Str]) -> Changes {

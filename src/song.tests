@@ -82,6 +82,20 @@ test "each mistake names its line" {
   expect complaint("phrase a\nstep 4") == "2: settings have to come before the first phrase"
 }
 
+test "each setting that's a number is refused just outside its own range" {
+  (name, low, high) = each(
+    ("tracks", 1, 256),
+    ("step", 1, 20),
+    ("shift", 1, 45),
+    ("climb", 1, 255),
+    ("fall", 1, 255),
+    ("bellows", 5, 1000),
+  )
+
+  expect complaint("{name} {each(low - 1, high + 1)}")
+    == "1: {name} takes one whole number, from {low} to {high}"
+}
+
 test "changes is a setting like the others, but takes a word" {
   expect complaint(each("changes", "changes often", "changes 1", "changes fixed free"))
     == "1: changes takes one word, free or fixed"
