@@ -86,8 +86,8 @@ pub fn arrange(written: Song) -> Score {
   }
 
   box = written.machine
-  (timeline, passages) = lay_out(written)
-  entries = timeline.entries
+  timeline = lay_out(written)
+  (entries, passages) = (timeline.entries, timeline.passages)
   proof entries_are_in_order(timeline)
   proof parks_at_first_pitch(timeline)
   park = park_for(entries, box)
@@ -107,7 +107,7 @@ pub fn arrange(written: Song) -> Score {
 
   places = List.filled_by(passages.size, at => Place {
     name: written.phrases[at].name,
-    line_number: passages[at].line_number,
+    line_number: written.phrases[at].line_number,
     start: passages[at].start.stretched(entries, times),
     end: passages[at].end.stretched(entries, times),
   })
@@ -128,7 +128,7 @@ pub fn arrange(written: Song) -> Score {
   }
 
   if park is not none { refuse_if_out_of_turns(places, times[entries.size], box) }
-  stretches = timeline.ranges.filter_map(range => range.stretch(entries, times))
+  stretches = timeline.ranged_pauses.filter_map(pause => pause.stretch(entries, times))
   Score { follower: box.follower, cues, places, stretches, park, timing: proof_only(timing) }
 }
 
@@ -139,21 +139,18 @@ fn written_times(entries: [Entry]) -> List<Size> {
   List.filled_by(entries.size + 1, at => if at == 0 { 0 } else { entries[at - 1].end.step })
 }
 
-// Returns a passage for each phrase too. It refuses whatever no stretching would let the box play.
-fn lay_out(written: Song) -> (Timeline, List<Passage>) {
+// It refuses whatever no stretching would let the box play.
+fn lay_out(written: Song) -> Timeline {
   claim if succeeds {
-    (timeline, passages) = result
-    timeline.box == written.machine
-      and timeline.gestures == gestures_in(written.phrases)
-      and is_all_playable(timeline)
-      and passages.size == written.phrases.size
-      and every at, passage in passages { is_passage_of(passage, timeline.marks, written, at) }
+    is_timeline_of(result, written)
+      and result.passages.size == written.phrases.size
+      and is_all_playable(result)
   }
 
   box = written.machine
-  var (timeline, passages) = place_gestures(written)
+  var timeline = place_gestures(written)
   placed_entries = timeline.entries.size
-  timeline.look_ahead(written.phrases, passages.size)
+  timeline.look_ahead(written.phrases, timeline.passages.size)
   entries = timeline.entries
 
   var misfits = List<Misfit>()
@@ -169,7 +166,7 @@ fn lay_out(written: Song) -> (Timeline, List<Passage>) {
     }
   }
 
-  for phrase in written.phrases[passages.size..] {
+  for phrase in written.phrases[timeline.passages.size..] {
     misfits.push(Misfit {
       phrase: phrase.name,
       line_number: phrase.line_number,
@@ -178,7 +175,7 @@ fn lay_out(written: Song) -> (Timeline, List<Passage>) {
   }
 
   misfit.refuse_if_any(misfits)
-  (timeline, passages)
+  timeline
 }
 
 // Returns none for a pause, and for a sound that's out of range.

@@ -23,11 +23,14 @@ fn Mark.stretched(self, entries: [Entry], times: [Size]) -> Size {
   start + @step - entry.start.step + Int(max(unspent, 0))
 }
 
-// The gestures between two marks.
-data Passage { line_number: Int, start: Mark, end: Mark }
+// Where a phrase starts and ends.
+data Passage { start: Mark, end: Mark }
 
-// It's none if the passage gains nothing.
-fn Passage.stretch(self, entries: [Entry], times: [Size]) -> Stretch? {
+// One playing of a pause that may gain a step or more.
+data RangedPause { line_number: Int, start: Mark, end: Mark }
+
+// It's none if the pause gains nothing.
+fn RangedPause.stretch(self, entries: [Entry], times: [Size]) -> Stretch? {
   (start, end) = (@start.stretched(entries, times), @end.stretched(entries, times))
   gain = end - start - (@end.step - @start.step)
   if gain == 0 { none } else { Stretch { line_number: @line_number, start, end, gain } }
@@ -39,7 +42,8 @@ type Timeline {
   box: Machine,
   ms: Size = 0,
   entries: List<Entry> = [],
-  ranges: List<Passage> = [],  // The pauses that may gain a step or more.
+  passages: List<Passage> = [],  // One for each phrase that's been laid out.
+  ranged_pauses: List<RangedPause> = [],
   gestures: ProofOnly<List<Gesture>> = proof_only([]),
 
   // The mark before each gesture, and the first gesture of each entry. Both have one more, for the
@@ -78,7 +82,7 @@ fn Timeline.add(edit self, phrase: Size, line_number: Int, gesture: Gesture) {
     @entries.push(Entry { phrase, line_number, sound, sweep: sweep_of(sound), start, end })
   }
 
-  if end.spare > start.spare { @ranges.push(Passage { line_number, start, end }) }
+  if end.spare > start.spare { @ranged_pauses.push(RangedPause { line_number, start, end }) }
 
   spec before = @gestures
   @gestures = proof_only(@gestures + [gesture])
@@ -137,23 +141,22 @@ fn shortened(gesture: Gesture, most_ms: Count) -> Gesture {
 }
 
 // It stops before the first phrase that no box is large enough to finish.
-fn place_gestures(written: Song) -> (Timeline, List<Passage>) {
-  claim result.0.box == written.machine and result.1.size <= written.phrases.size
-  claim result.0.gestures == gestures_in(written.phrases[..result.1.size])
-  claim every at, passage in result.1 { is_passage_of(passage, result.0.marks, written, at) }
+fn place_gestures(written: Song) -> Timeline {
+  claim is_timeline_of(result, written)
 
   // It's the phrase's rounded end that counts.
-  claim fits_largest_box(written.phrases[..result.1.size], written.machine)
-  claim if result.1.size < written.phrases.size {
-    not fits_largest_box(written.phrases[..result.1.size + 1], written.machine)
+  claim fits_largest_box(written.phrases[..result.passages.size], written.machine)
+  claim if result.passages.size < written.phrases.size {
+    not fits_largest_box(written.phrases[..result.passages.size + 1], written.machine)
   }
 
   // This is the last millisecond that rounds to the largest box's last step.
   step_ms = written.machine.step_ms
   longest_ms = machine.max_tracks * machine.steps_per_turn * step_ms + (step_ms - 1) / 2
-  var timeline = Timeline { box: written.machine }, passages = List<Passage>()
+  var timeline = Timeline { box: written.machine }
   for index, phrase in written.phrases {
-    invariant passages.size == index and timeline.gestures == gestures_in(written.phrases[..index])
+    invariant timeline.passages.size == index
+      and timeline.gestures == gestures_in(written.phrases[..index])
 
     if not phrase.ends_within(longest_ms - timeline.ms) { break }
     start = timeline.end()
@@ -166,10 +169,10 @@ fn place_gestures(written: Song) -> (Timeline, List<Passage>) {
       timeline.add_line(index, line)
     }
 
-    passages.push(Passage { line_number: phrase.line_number, start, end: timeline.end() })
+    timeline.passages.push(Passage { start, end: timeline.end() })
   }
 
-  (timeline, passages)
+  timeline
 }
 
 // The rest is for claims.
@@ -241,11 +244,19 @@ spec fn is_in_its_entry(firsts: [Size], count: Int, at: Int) -> Bool {
   0 < count < firsts.size and firsts[count - 1] <= at < firsts[count]
 }
 
+// The timeline holds the song's first phrases, as many as it has passages for.
+spec fn is_timeline_of(timeline: Timeline, written: Song) -> Bool {
+  passages = timeline.passages
+  timeline.box == written.machine
+    and passages.size <= written.phrases.size
+    and timeline.gestures == gestures_in(written.phrases[..passages.size])
+    and every at, passage in passages { is_passage_of(passage, timeline.marks, written, at) }
+}
+
 // A phrase's passage runs between the marks at its ends.
 spec fn is_passage_of(passage: Passage, marks: [Mark], written: Song, at: Int) -> Bool {
   phrases = written.phrases
   0 <= at < phrases.size
-    and passage.line_number == phrases[at].line_number
     and marks.get(gestures_in(phrases[..at]).size) == passage.start
     and marks.get(gestures_in(phrases[..at + 1]).size) == passage.end
 }
