@@ -7,14 +7,15 @@ pub data Park { height: Height, shift: ShiftSteps }
 // A song starts with a sound, or else with the silence before one.
 fn park_for(entries: [Entry], box: Machine) -> Park? {
   if box.changes is :free { return none }
-  first_sound = entries.get(0)?.sweep else entries.get(1)?.sweep
-  Park { height: first_sound?.from else 0, shift: box.shift_steps }
+  first_sound = demand_at(entries, if demand_at(entries, 0) is :silence { 1 } else { 0 })
+  Park { height: if first_sound is :sweep(sung) { sung.from } else { 0 }, shift: box.shift_steps }
 }
 
 // A sound lies between two changes. A chirp also leaves the piston time to come from park, and to
 // get back. That holds even with other chirps between, since it can't go faster by way of them.
 fn slot_of(entries: [Entry], at: Size, park: Park, lever: Follower) -> Slot {
   proved require sounds_are_rigid(entries)
+  proved require every other in 0..entries.size { is_playable(entries, other, lever) }
   claim is_slot_of(result, entries, at, park, lever)
 
   entry = entries[at]
@@ -25,13 +26,13 @@ fn slot_of(entries: [Entry], at: Size, park: Park, lever: Follower) -> Slot {
     longest: entry.longest(),
   }
 
-  sung = entry.sweep else return slot
-  if entries.get(at - 1)?.sweep is none {
+  :sweep(sung) = entry.demand else return slot
+  if demand_at(entries, at - 1) is :silence {
     slot.first_angle = lever.steps_needed(park.height, sung.from)
   }
 
   slot.last_angle = steps_per_turn - park.shift - slot.shortest
-  if entries.get(at + 1)?.sweep is none {
+  if demand_at(entries, at + 1) is :silence {
     slot.last_angle -= lever.steps_needed(sung.height_after(sung.legs), park.height)
   }
 
@@ -72,8 +73,8 @@ fn fit_changes(written: Song, timeline: Timeline, park: Park) -> List<Size> {
 
 fn chirp_in_the_way(written: Song, entries: [Entry], slots: [Slot]) -> Misfit {
   var first = schedule.first_to_fail(slots), last = first
-  while entries.get(first - 1)?.sweep is not none { first -= 1 }
-  while entries.get(last + 1)?.sweep is not none { last += 1 }
+  while demand_at(entries, first - 1) is not :silence { first -= 1 }
+  while demand_at(entries, last + 1) is not :silence { last += 1 }
 
   start = (schedule.earliest(slots[..first]) else panic("all before it fit"))[first]
   end = start + entries[last].end.step - entries[first].start.step
@@ -134,7 +135,9 @@ spec fn entries_fit(entries: [Entry], times: [Size], park: Park?, lever: Followe
 }
 
 spec fn sounds_are_rigid(entries: [Entry]) -> Bool {
-  every entry in entries { entry.sweep is none or entry.end.spare == entry.start.spare }
+  every entry in entries {
+    entry.demand is :silence or entry.end.spare == entry.start.spare
+  }
 }
 
 spec fn is_slot_of(slot: Slot, entries: [Entry], at: Int, park: Park, lever: Follower) -> Bool {

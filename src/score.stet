@@ -26,7 +26,8 @@ pub data Stretch { line_number: Int, start: Size, end: Size, gain: Size }
 // slide has one leg.
 pub data Sweep { from: Height, to: Height, legs: Count }
 
-// A sound, or all the silence between two sounds.
+// A sound that the followers can make, or with no sweep, all the silence between two sounds. It's
+// what's left of an Entry once that has been checked and given its final steps.
 pub data Cue { sweep: Sweep?, start: Size, end: Size }
 
 pub type Score {
@@ -99,11 +100,7 @@ pub fn arrange(written: Song) -> Score {
 
   proof if park is none { written_times_fit(timeline, times) }
   proof times_every_gesture(timeline, times)
-  cues = List.filled_by(entries.size, at => Cue {
-    sweep: entries[at].sweep,
-    start: times[at],
-    end: times[at + 1],
-  })
+  cues = List.filled_by(entries.size, at => entries[at].cue(times[at], times[at + 1]))
 
   places = List.filled_by(passages.size, at => Place {
     name: written.phrases[at].name,
@@ -130,6 +127,14 @@ pub fn arrange(written: Song) -> Score {
   if park is not none { refuse_if_out_of_turns(places, times[entries.size], box) }
   stretches = timeline.ranged_pauses.filter_map(pause => pause.stretch(entries, times))
   Score { follower: box.follower, cues, places, stretches, park, timing: proof_only(timing) }
+}
+
+fn Entry.cue(self, start: Size, end: Size) -> Cue {
+  match @demand {
+    :silence => Cue { sweep: none, start, end }
+    :sweep(sweep) => Cue { sweep, start, end }
+    :out_of_range(_) => panic("its song was refused")
+  }
 }
 
 fn written_times(entries: [Entry]) -> List<Size> {
@@ -178,50 +183,33 @@ fn lay_out(written: Song) -> Timeline {
   timeline
 }
 
-// Returns none for a pause, and for a sound that's out of range.
-fn sweep_of(sound: Sound) -> Sweep? {
-  claim if result is not none { path_of_sweep(result) == path_of(sound) }
-  claim (result is none) == (sound is :pause or unplayable_pitch(sound) is not none)
-
-  (from, to, legs) = match sound {
-    :pause => return none
-    :slide(from, to) => (from, to, 1)
-    :trill(from, to, shakes) => (from, to, 2 * shakes)
-  }
-
-  Sweep { from: try pitch.height_of(from), to: try pitch.height_of(to), legs }
-}
-
 fn steps_needed(entries: [Entry], at: Size, lever: Follower) -> Int {
   claim result == entry_needs(entries, at, lever)
 
-  (before, after) = (entries.get(at - 1)?.sweep, entries.get(at + 1)?.sweep)
-  sung = entries[at].sweep else {
-    // The piston has the whole of a pause to get to the next sound.
-    return max(1, if before is some(previous) { previous.slur_steps(after, lever) } else { 0 })
-  }
+  (before, own, after) =
+    (demand_at(entries, at - 1), entries[at].demand, demand_at(entries, at + 1))
+
+  // The piston has the whole of a silence to get to the next sound.
+  :sweep(sung) = own else return max(1, steps_to_leap(before, after, lever))
 
   there = lever.steps_needed(sung.from, sung.to)
   back = if sung.legs > 1 { lever.steps_needed(sung.to, sung.from) } else { 0 }
-  slur = sung.slur_steps(after, lever)
+  slur = steps_to_leap(own, after, lever)
 
   // What was written keeps at least as many steps as the slur takes.
   travel = max(sung.legs * max(1, max(there, back)), slur) + slur
   max(2, travel)  // The valve needs one step to open and another to shut.
 }
 
-fn fault_in(entry: Entry, steps_needed: Int, box: Machine) -> Reason? {
-  if unplayable_pitch(entry.sound) is some(hertz) { return :out_of_range(hertz) }
-  if entry.longest() >= steps_needed { return none }
-  :too_brief(entry.sound.kind(), steps_needed * box.step_ms)
+// A sound that's out of range has no height to leap to or from, so its neighbors aren't blamed.
+fn steps_to_leap(from: Demand, to: Demand, lever: Follower) -> Size {
+  if from is :sweep(first) and to is :sweep(second) { first.slur_steps(second, lever) } else { 0 }
 }
 
-fn unplayable_pitch(sound: Sound) -> Hertz? {
-  match sound {
-    :pause => none
-    :slide(from, to) | :trill(from, to, _) =>
-      [from, to].first_where(hertz => pitch.height_of(hertz) is none)
-  }
+fn fault_in(entry: Entry, steps_needed: Int, box: Machine) -> Reason? {
+  if entry.demand is :out_of_range(hertz) { return :out_of_range(hertz) }
+  if entry.longest() >= steps_needed { return none }
+  :too_brief(entry.sound.kind(), steps_needed * box.step_ms)
 }
 
 // The rest is for claims.
@@ -272,12 +260,13 @@ pub spec fn is_place_of(place: Place, written: Song, timing: Timing, at: Int) ->
 // The entry is in the whistle's range, and is long enough at its longest.
 spec fn is_playable(entries: [Entry], at: Int, lever: Follower) -> Bool {
   0 <= at < entries.size
+    and entries[at].demand is not :out_of_range(_)
     and entry_path(entries, at) == path_of(entries[at].sound)
     and most_steps(entries[at]) >= entry_needs(entries, at, lever)
 }
 
 spec fn entry_path(entries: [Entry], at: Int) -> Path? {
-  if 0 <= at < entries.size { path_of_sweep(entries[at].sweep) } else { none }
+  if 0 <= at < entries.size { path_of_demand(entries[at].demand) } else { none }
 }
 
 spec fn entry_needs(entries: [Entry], at: Int, lever: Follower) -> Int {

@@ -5,8 +5,29 @@ part of score
 // last of so many entries, and the pauses before it may gain `spare` steps in all.
 data Mark { entries: Size, step: Size, spare: i128 }
 
-// A gesture as it was written, once for each time that it's repeated.
-data Entry { phrase: Size, line_number: Int, sound: Sound, sweep: Sweep?, start: Mark, end: Mark }
+// What a gesture asks of the whistle.
+type Demand = silence | sweep(Sweep) | out_of_range(Hertz)
+
+fn demand_of(sound: Sound) -> Demand {
+  claim is_demand_of(result, sound)
+
+  (from_hertz, to_hertz, legs) = match sound {
+    :pause => return :silence
+    :slide(from, to) => (from, to, 1)
+    :trill(from, to, shakes) => (from, to, 2 * shakes)
+  }
+
+  from = pitch.height_of(from_hertz) else return :out_of_range(from_hertz)
+  to = pitch.height_of(to_hertz) else return :out_of_range(to_hertz)
+  :sweep(Sweep { from, to, legs })
+}
+
+// One playing of a sound, or all the pauses between two sounds, on the line of the first. It's the
+// draft of a Cue: it may still be impossible to play, and a silence may still stretch.
+data Entry { phrase: Size, line_number: Int, sound: Sound, demand: Demand, start: Mark, end: Mark }
+
+// There's silence beyond either end of the entries.
+fn demand_at(entries: [Entry], at: Int) -> Demand { entries.get(at)?.demand else :silence }
 
 fn Entry.shortest(self) -> Int { @end.step - @start.step }
 
@@ -79,7 +100,7 @@ fn Timeline.add(edit self, phrase: Size, line_number: Int, gesture: Gesture) {
     @entries[@entries.size - 1].end = end
   } else {
     sound = gesture.sound
-    @entries.push(Entry { phrase, line_number, sound, sweep: sweep_of(sound), start, end })
+    @entries.push(Entry { phrase, line_number, sound, demand: demand_of(sound), start, end })
   }
 
   if end.spare > start.spare { @ranged_pauses.push(RangedPause { line_number, start, end }) }
@@ -181,6 +202,22 @@ spec fn fits_largest_box(phrases: [Phrase], box: Machine) -> Bool {
   steps_taken(gestures_in(phrases), box.step_ms) <= 256 * 360
 }
 
+spec fn is_demand_of(demand: Demand, sound: Sound) -> Bool {
+  match sound {
+    :pause => demand is :silence
+    :slide(from, to) | :trill(from, to, _) => if pitch.lowest <= min(from, to)
+        and max(from, to) <= pitch.highest {
+      path_of_demand(demand) == path_of(sound)
+    } else {
+      demand is :out_of_range(_)
+    }
+  }
+}
+
+spec fn path_of_demand(demand: Demand) -> Path? {
+  if demand is :sweep(sung) { path_of_sweep(sung) } else { none }
+}
+
 // The gesture is a pause that touches the one before.
 spec fn joins(gestures: [Gesture], at: Int) -> Bool {
   0 < at < gestures.size and gestures[at].sound is :pause and gestures[at - 1].sound is :pause
@@ -213,9 +250,7 @@ spec fn is_entry_of(
     and entry.start == marks[from]
     and entry.end == marks[to]
     and entry.start.entries == index
-    and (entry.sweep is none or path_of_sweep(entry.sweep) == path_of(entry.sound))
-    and (entry.sweep is none)
-      == (entry.sound is :pause or unplayable_pitch(entry.sound) is not none)
+    and is_demand_of(entry.demand, entry.sound)
     and (entry.sound is :pause or to == from + 1)
     and not joins(gestures, from)
     and every at in from..to {

@@ -56,7 +56,7 @@ proof fn entries_are_in_order(timeline: Timeline) {
   }
 
   prove every at, entry in entries {
-    entry.sweep is none or entry.end.spare == entry.start.spare
+    entry.demand is :silence or entry.end.spare == entry.start.spare
   } by {
     first = timeline.firsts[at]
     prove is_next_mark(
