@@ -1,10 +1,6 @@
 // Why the times that are found for whole sounds and silences suit each gesture in them.
 part of score
 
-spec fn is_all_playable(timeline: Timeline) -> Bool {
-  every at in 0..timeline.entries.size { is_playable(timeline.entries, at, timeline.box.follower) }
-}
-
 spec fn stretched_step(mark: Mark, entries: [Entry], times: [Size]) -> Int {
   if mark.entries == 0 or mark.entries > entries.size or mark.entries >= times.size { return 0 }
   entry = entries[mark.entries - 1]
