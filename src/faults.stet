@@ -1,50 +1,97 @@
 // Finds what the box couldn't play, however the song's pauses stretched.
 part of score
 
-// It refuses whatever no stretching would let the box play.
-fn lay_out(written: Song) -> Timeline {
+// It names each line with a fault, and then each phrase that was too long to lay out.
+fn refuse_if_unplayable(written: Song, timeline: Timeline) {
+  proved require is_timeline_of(timeline, written)
   claim if succeeds {
-    is_timeline_of(result, written)
-      and result.passages.size == written.phrases.size
-      and is_all_playable(result)
+    timeline.passages.size == written.phrases.size and is_all_playable(timeline)
   }
 
-  box = written.machine
-  var timeline = place_gestures(written)
-  placed_entries = timeline.entries.size
-  timeline.look_ahead(written.phrases, timeline.passages.size)
-  entries = timeline.entries
+  overlong = written.phrases[timeline.passages.size..]
+  var misfits = faulty_lines(written, timeline, timeline.sequel_in(overlong))
+  for phrase in overlong { misfits.push(misfit_of(phrase, :past_largest_box)) }
+  misfit.refuse_if_any(misfits)
+}
 
+fn misfit_of(phrase: Phrase, take reason: Reason) -> Misfit {
+  Misfit { phrase: phrase.name, line_number: phrase.line_number, reason }
+}
+
+// What an entry leads into. Only the last has extra steps, if it's a silence that goes on in
+// phrases that were too long to lay out. They're counted with each pause at its longest.
+data Sequel { extra_steps: i128 = 0, next: Demand = :silence }
+
+// What the last entry leads into, if these phrases follow it. It reads them only as far as their
+// first sound, and for at most a turn, which is time for any leap.
+fn Timeline.sequel_in(self, phrases: [Phrase]) -> Sequel {
+  claim if phrases.is_empty() { result == Sequel {} }
+
+  ends_in_sound = demand_at(@entries, @entries.size - 1) is not :silence
+  until_ms = @ms + steps_per_turn * @box.step_ms
+  var ms = @ms, extra_steps: i128 = 0
+  for phrase in phrases {
+    for line in phrase.lines {
+      for _ in 0..line.times {
+        for gesture in line.gestures {
+          if gesture.sound is :slide(from, to) | :trill(from, to, _) {
+            // Only the pitches matter, and such a trill may have too many legs to count.
+            return Sequel { extra_steps, next: demand_of(:slide(from, to)) }
+          }
+
+          if ends_in_sound { return Sequel { next: :silence } }
+          if gesture.ms >= until_ms - ms { return Sequel { extra_steps: steps_per_turn } }
+
+          steps = nearest_step(ms + gesture.ms, @box) - nearest_step(ms, @box)
+          extra_steps += i128(steps) + spare_steps(gesture, steps, @box)
+          ms += gesture.ms
+        }
+      }
+    }
+  }
+
+  Sequel { extra_steps }
+}
+
+// Returns the first fault on each line.
+fn faulty_lines(written: Song, timeline: Timeline, last_sequel: Sequel) -> List<Misfit> {
+  claim if result.is_empty() and last_sequel == Sequel {} { is_all_playable(timeline) }
+
+  (entries, box) = (timeline.entries, timeline.box)
   var misfits = List<Misfit>()
-  for at, entry in entries[..placed_entries] {
-    invariant if misfits.is_empty() {
+  for at, entry in entries {
+    invariant if misfits.is_empty() and last_sequel == Sequel {} {
       every done in 0..at { is_playable(entries, done, box.follower) }
     }
 
     if misfits.last()?.line_number == entry.line_number { continue }
-    if fault_in(entry, steps_needed(entries, at, box.follower), box) is some(reason) {
+    sequel = if entries.get(at + 1) is some(next) {
+      Sequel { next: next.demand }
+    } else {
+      last_sequel
+    }
+
+    if fault_in(entries, at, sequel, box) is some(reason) {
       phrase = written.phrases[entry.phrase].name
       misfits.push(Misfit { phrase, line_number: entry.line_number, reason })
     }
   }
 
-  for phrase in written.phrases[timeline.passages.size..] {
-    misfits.push(Misfit {
-      phrase: phrase.name,
-      line_number: phrase.line_number,
-      reason: :past_largest_box,
-    })
-  }
-
-  misfit.refuse_if_any(misfits)
-  timeline
+  misfits
 }
 
-fn steps_needed(entries: [Entry], at: Size, lever: Follower) -> Int {
-  claim result == entry_needs(entries, at, lever)
+fn fault_in(entries: [Entry], at: Size, sequel: Sequel, box: Machine) -> Reason? {
+  entry = entries[at]
+  if entry.demand is :out_of_range(hertz) { return :out_of_range(hertz) }
+  needed = steps_needed(demand_at(entries, at - 1), entry.demand, sequel.next, box.follower)
+  if entry.longest() + sequel.extra_steps >= needed { return none }
+  :too_brief(entry.sound.kind(), needed * box.step_ms)
+}
 
-  (before, own, after) =
-    (demand_at(entries, at - 1), entries[at].demand, demand_at(entries, at + 1))
+// The fewest steps in which the followers can meet a demand, between these two others.
+fn steps_needed(before: Demand, own: Demand, after: Demand, lever: Follower) -> Int {
+  claim result
+    == least_steps(path_of_demand(before), path_of_demand(own), path_of_demand(after), lever)
 
   // The piston has the whole of a silence to get to the next sound.
   :sweep(sung) = own else return max(1, steps_to_leap(before, after, lever))
@@ -61,12 +108,6 @@ fn steps_needed(entries: [Entry], at: Size, lever: Follower) -> Int {
 // A sound that's out of range has no height to leap to or from, so its neighbors aren't blamed.
 fn steps_to_leap(from: Demand, to: Demand, lever: Follower) -> Size {
   if from is :sweep(first) and to is :sweep(second) { first.slur_steps(second, lever) } else { 0 }
-}
-
-fn fault_in(entry: Entry, steps_needed: Int, box: Machine) -> Reason? {
-  if entry.demand is :out_of_range(hertz) { return :out_of_range(hertz) }
-  if entry.longest() >= steps_needed { return none }
-  :too_brief(entry.sound.kind(), steps_needed * box.step_ms)
 }
 
 // The rest is for claims.

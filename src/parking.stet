@@ -18,21 +18,21 @@ fn slot_of(entries: [Entry], at: Size, park: Park, lever: Follower) -> Slot {
   proved require every other in 0..entries.size { is_playable(entries, other, lever) }
   claim is_slot_of(result, entries, at, park, lever)
 
-  entry = entries[at]
+  (before, entry, after) = (demand_at(entries, at - 1), entries[at], demand_at(entries, at + 1))
   var slot = Slot {
     first_angle: 0,
     last_angle: steps_per_turn - 1,
-    shortest: max(entry.shortest(), steps_needed(entries, at, lever)),
+    shortest: max(entry.shortest(), steps_needed(before, entry.demand, after, lever)),
     longest: entry.longest(),
   }
 
   :sweep(sung) = entry.demand else return slot
-  if demand_at(entries, at - 1) is :silence {
+  if before is :silence {
     slot.first_angle = lever.steps_needed(park.height, sung.from)
   }
 
   slot.last_angle = steps_per_turn - park.shift - slot.shortest
-  if demand_at(entries, at + 1) is :silence {
+  if after is :silence {
     slot.last_angle -= lever.steps_needed(sung.height_after(sung.legs), park.height)
   }
 
@@ -84,7 +84,7 @@ fn chirp_in_the_way(written: Song, entries: [Entry], slots: [Slot]) -> Misfit {
   (box, phrase) = (written.machine, written.phrases[entries[first].phrase])
   change = change_end - box.shift_steps
   reason = Reason.no_room(start * box.step_ms, end * box.step_ms, change * box.step_ms)
-  Misfit { phrase: phrase.name, line_number: phrase.line_number, reason }
+  misfit_of(phrase, reason)
 }
 
 fn refuse_if_out_of_turns(places: [Place], steps: Size, box: Machine) {

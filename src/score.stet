@@ -88,6 +88,7 @@ pub fn arrange(written: Song) -> Score {
 
   box = written.machine
   timeline = lay_out(written)
+  refuse_if_unplayable(written, timeline)
   (entries, passages) = (timeline.entries, timeline.passages)
   proof entries_are_in_order(timeline)
   proof parks_at_first_pitch(timeline)

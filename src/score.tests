@@ -115,6 +115,15 @@ test "only the start of an endless phrase is looked at" {
     == [(4, :past_largest_box)]
 }
 
+test "a sound is slurred into an endless trill, unless a pause is between or it's out of range" {
+  huge = Int.max_value()
+  start = "phrase a\nnote C6 165\nphrase b\n"
+  expect misfits_in("{start}trill C8 G7 {huge} {huge}")
+    == [(2, :too_brief("note", 170)), (3, :past_largest_box)]
+  expect misfits_in("{start}{each("pause 1, trill C8 G7", "trill C8 D8")} {huge} {huge}")
+    == [(3, :past_largest_box)]
+}
+
 test "with fixed changes, a chirp may touch a change at either end, but not enter it" {
   expect misfits_in("changes fixed\nphrase a\n2x note C7 1750, pause 50") == []
   expect misfits_in("changes fixed\nphrase a\nnote C7 1755") == [(2, :no_room(0, 1755, 1750))]

@@ -89,7 +89,7 @@ fn Timeline.add(edit self, phrase: Size, line_number: Int, gesture: Gesture) {
   start = @end()
   @ms += gesture.ms
   is_joined = gesture.sound is :pause and @entries.last()?.sound == :pause
-  step = (@ms + @box.step_ms / 2) / @box.step_ms
+  step = nearest_step(@ms, @box)
   end = Mark {
     entries: @entries.size + Int(not is_joined),
     step,
@@ -114,6 +114,8 @@ fn Timeline.add(edit self, phrase: Size, line_number: Int, gesture: Gesture) {
   prove start == (old @marks)[before.size] and is_joined == joins(@gestures, before.size)
 }
 
+fn nearest_step(ms: Size, box: Machine) -> Size { (ms + box.step_ms / 2) / box.step_ms }
+
 // Only a pause stretches, and only to make room for fixed changes. If rounding has left it `steps`
 // that fall short of its first time, its range's width may not be enough to reach its second.
 fn spare_steps(gesture: Gesture, steps: Size, box: Machine) -> Int {
@@ -136,33 +138,8 @@ fn Timeline.add_line(edit self, phrase: Size, line: Line) {
   }
 }
 
-// A gesture's needs depend on what follows it, even in phrases that are too long to lay out. This
-// adds them as far as their first sound, and for at most a turn, which is time for any leap.
-fn Timeline.look_ahead(edit self, phrases: [Phrase], first: Size) {
-  claim if first == phrases.size { self == old self }
-
-  until_ms = @ms + machine.steps_per_turn * @box.step_ms
-  for index in first..phrases.size {
-    for line in phrases[index].lines {
-      for _ in 0..line.times {
-        for gesture in line.gestures {
-          @add(index, line.number, shortened(gesture, until_ms - @ms))
-          if gesture.sound is not :pause or @ms == until_ms { return }
-        }
-      }
-    }
-  }
-}
-
-// It keeps its pitches. As in any song, a trill has no more shakes than milliseconds.
-fn shortened(gesture: Gesture, most_ms: Count) -> Gesture {
-  ms = min(gesture.ms, most_ms)
-  :trill(from, to, shakes) = gesture.sound else return Gesture { ..gesture, ms }
-  Gesture { sound: :trill(from, to, min(shakes, ms)), ms }
-}
-
 // It stops before the first phrase that no box is large enough to finish.
-fn place_gestures(written: Song) -> Timeline {
+fn lay_out(written: Song) -> Timeline {
   claim is_timeline_of(result, written)
 
   // It's the phrase's rounded end that counts.
@@ -173,7 +150,7 @@ fn place_gestures(written: Song) -> Timeline {
 
   // This is the last millisecond that rounds to the largest box's last step.
   step_ms = written.machine.step_ms
-  longest_ms = machine.max_tracks * machine.steps_per_turn * step_ms + (step_ms - 1) / 2
+  longest_ms = machine.max_tracks * steps_per_turn * step_ms + (step_ms - 1) / 2
   var timeline = Timeline { box: written.machine }
   for index, phrase in written.phrases {
     invariant timeline.passages.size == index
