@@ -4,9 +4,7 @@ part of score
 // It names each line with a fault, and then each phrase that was too long to lay out.
 fn refuse_if_unplayable(written: Song, timeline: Timeline) {
   proved require is_timeline_of(timeline, written)
-  claim if succeeds {
-    timeline.passages.size == written.phrases.size and is_all_playable(timeline)
-  }
+  claim if succeeds { is_playable_timeline_of(timeline, written) }
 
   overlong = written.phrases[timeline.passages.size..]
   var misfits = faulty_lines(written, timeline, timeline.sequel_in(overlong))
@@ -111,6 +109,14 @@ fn steps_to_leap(from: Demand, to: Demand, lever: Follower) -> Size {
 }
 
 // The rest is for claims.
+
+// The timeline holds the whole song, and has no fault.
+spec fn is_playable_timeline_of(timeline: Timeline, written: Song) -> Bool {
+  is_timeline_of(timeline, written)
+    and timeline.passages.size == written.phrases.size
+    and timeline.gestures == gestures_in(written.phrases)
+    and is_all_playable(timeline)
+}
 
 spec fn is_all_playable(timeline: Timeline) -> Bool {
   every at in 0..timeline.entries.size { is_playable(timeline.entries, at, timeline.box.follower) }

@@ -4,11 +4,31 @@ part of score
 // For the last `shift` steps of every turn, the piston waits at this height.
 pub data Park { height: Height, shift: ShiftSteps }
 
+// Stretches pauses to make room for the changes, and only then counts the tracks.
+fn arrange_around_changes(written: Song, timeline: Timeline) -> Score {
+  proved require is_playable_timeline_of(timeline, written)
+  claim if succeeds {
+    is_score_of(result, written)
+      and (result.park is some(park) and is_park_of(park, timeline))
+      and faithful.is_earliest(result.timing, timeline.gestures, timeline.box)
+      and result.steps() <= 360 * timeline.box.tracks
+  }
+
+  park = park_for(timeline)
+  times = fit_changes(written, timeline, park)
+  refuse_if_out_of_turns(written, timeline, times)
+  assemble(written, timeline, times, park)
+}
+
 // A song starts with a sound, or else with the silence before one.
-fn park_for(entries: [Entry], box: Machine) -> Park? {
-  if box.changes is :free { return none }
+fn park_for(timeline: Timeline) -> Park {
+  proved require is_all_playable(timeline)
+  claim is_park_of(result, timeline) by { parks_at_first_pitch(timeline) }
+
+  entries = timeline.entries
   first_sound = demand_at(entries, if demand_at(entries, 0) is :silence { 1 } else { 0 })
-  Park { height: if first_sound is :sweep(sung) { sung.from } else { 0 }, shift: box.shift_steps }
+  height = if first_sound is :sweep(sung) { sung.from } else { 0 }
+  Park { height, shift: timeline.box.shift_steps }
 }
 
 // A sound lies between two changes. A chirp also leaves the piston time to come from park, and to
@@ -87,14 +107,24 @@ fn chirp_in_the_way(written: Song, entries: [Entry], slots: [Slot]) -> Misfit {
   misfit_of(phrase, reason)
 }
 
-fn refuse_if_out_of_turns(places: [Place], steps: Size, box: Machine) {
+// It names each phrase that ends after the box's last turn.
+fn refuse_if_out_of_turns(written: Song, timeline: Timeline, times: [Size]) {
   claim if succeeds {
-    every place in places { place.end <= 360 * box.tracks }
+    every passage in timeline.passages {
+      stretched_step(passage.end, timeline.entries, times) <= 360 * timeline.box.tracks
+    }
   }
 
-  reason = Reason.out_of_tracks(steps.ceil_div(steps_per_turn), box.tracks)
-  left_over = places.filter(place => place.end > box.tracks * steps_per_turn)
-  misfit.refuse_if_any(left_over.map(place => place.misfit(reason)))
+  (entries, tracks) = (timeline.entries, timeline.box.tracks)
+  reason = Reason.out_of_tracks(times[entries.size].ceil_div(steps_per_turn), tracks)
+  var misfits = List<Misfit>()
+  for at, passage in timeline.passages {
+    if passage.end.stretched(entries, times) > tracks * steps_per_turn {
+      misfits.push(misfit_of(written.phrases[at], reason))
+    }
+  }
+
+  misfit.refuse_if_any(misfits)
 }
 
 // The rest is for claims.

@@ -86,48 +86,64 @@ pub fn arrange(written: Song) -> Score {
       and result.steps() <= 360 * written.machine.tracks
   }
 
-  box = written.machine
   timeline = lay_out(written)
   refuse_if_unplayable(written, timeline)
-  (entries, passages) = (timeline.entries, timeline.passages)
-  proof entries_are_in_order(timeline)
-  proof parks_at_first_pitch(timeline)
-  park = park_for(entries, box)
-  times = if park is some(parked) {
-    fit_changes(written, timeline, parked)
-  } else {
-    written_times(entries)
+  match written.machine.changes {
+    :free => assemble(written, timeline, written_times(timeline), none)
+    :fixed => arrange_around_changes(written, timeline)
+  }
+}
+
+// Returns the step at which each entry starts, and then the one at which the song ends, if nothing
+// stretches.
+fn written_times(timeline: Timeline) -> List<Size> {
+  proved require timeline.box.changes is :free and is_all_playable(timeline)
+  claim result.size == timeline.entries.size + 1 and result[0] == 0
+  claim every at, entry in timeline.entries { result[at + 1] == entry.end.step }
+  claim entries_fit(timeline.entries, result, none, timeline.box.follower) by {
+    written_times_fit(timeline, result)
   }
 
-  proof if park is none { written_times_fit(timeline, times) }
-  proof times_every_gesture(timeline, times)
-  cues = List.filled_by(entries.size, at => entries[at].cue(times[at], times[at + 1]))
+  entries = timeline.entries
+  List.filled_by(entries.size + 1, at => if at == 0 { 0 } else { entries[at - 1].end.step })
+}
 
-  places = List.filled_by(passages.size, at => Place {
+// Makes the score of a timeline whose entries have been given their times.
+fn assemble(written: Song, timeline: Timeline, times: [Size], park: Park?) -> Score {
+  proved require is_playable_timeline_of(timeline, written)
+  proved require entries_fit(timeline.entries, times, park, timeline.box.follower)
+  proved require if park is some(parked) { is_park_of(parked, timeline) }
+  claim is_score_of(result, written) and result.park == park
+  claim result.timing == timing_of(timeline, times)
+
+  entries = timeline.entries
+  cues = List.filled_by(entries.size, at => entries[at].cue(times[at], times[at + 1]))
+  places = List.filled_by(written.phrases.size, at => Place {
     name: written.phrases[at].name,
     line_number: written.phrases[at].line_number,
-    start: passages[at].start.stretched(entries, times),
-    end: passages[at].end.stretched(entries, times),
+    start: timeline.passages[at].start.stretched(entries, times),
+    end: timeline.passages[at].end.stretched(entries, times),
   })
 
-  // The claims are proved without these three steps, but only by a much longer search.
   spec timing = timing_of(timeline, times)
-  prove every at in 0..timeline.gestures.size { has_cue(cues, timeline.gestures, timing, at) } by {
-    prove is_timed(timeline, times, at)
-    prove is_playable(entries, cue_count(timeline.gestures[..at + 1]) - 1, box.follower)
-  }
+  proof entries_are_in_order(timeline)
+  proof parks_at_first_pitch(timeline)
+  proof times_every_gesture(timeline, times)
+  proof cues_suit_gestures(timeline, times, park, cues)
 
+  // The claims are proved without this step, but only by a much longer search.
   prove every at, place in places { is_place_of(place, written, timing, at) } by {
-    prove is_passage_of(passages[at], timeline.marks, written, at)
+    prove is_passage_of(timeline.passages[at], timeline.marks, written, at)
   }
 
-  prove every at in 0..cues.size { has_time(cues, at, box.follower) } by {
-    prove entry_fits(entries, at, times[at], times[at + 1], park, box.follower)
+  Score {
+    follower: timeline.box.follower,
+    cues,
+    places,
+    stretches: timeline.ranged_pauses.filter_map(pause => pause.stretch(entries, times)),
+    park,
+    timing: proof_only(timing),
   }
-
-  if park is not none { refuse_if_out_of_turns(places, times[entries.size], box) }
-  stretches = timeline.ranged_pauses.filter_map(pause => pause.stretch(entries, times))
-  Score { follower: box.follower, cues, places, stretches, park, timing: proof_only(timing) }
 }
 
 fn Entry.cue(self, start: Size, end: Size) -> Cue {
@@ -136,13 +152,6 @@ fn Entry.cue(self, start: Size, end: Size) -> Cue {
     :sweep(sweep) => Cue { sweep, start, end }
     :out_of_range(_) => panic("its song was refused")
   }
-}
-
-fn written_times(entries: [Entry]) -> List<Size> {
-  claim result.size == entries.size + 1 and result[0] == 0
-  claim every at, entry in entries { result[at + 1] == entry.end.step }
-
-  List.filled_by(entries.size + 1, at => if at == 0 { 0 } else { entries[at - 1].end.step })
 }
 
 // The rest is for claims.

@@ -156,3 +156,27 @@ proof fn times_every_gesture(timeline: Timeline, times: [Size]) {
     marks_count_cues(timeline, gestures.size)
   }
 }
+
+// Cues that are made from the entries hold each gesture, and have time for their moves.
+proof fn cues_suit_gestures(timeline: Timeline, times: [Size], park: Park?, cues: [Cue]) {
+  (entries, gestures, lever) = (timeline.entries, timeline.gestures, timeline.box.follower)
+
+  require is_all_playable(timeline), entries_fit(entries, times, park, lever)
+  require cues.size == entries.size
+  require every at, cue in cues {
+    path_of_sweep(cue.sweep) == entry_path(entries, at)
+      and cue.start == times[at]
+      and cue.end == times[at + 1]
+  }
+
+  claim every at in 0..gestures.size {
+    has_cue(cues, gestures, timing_of(timeline, times), at)
+  } by {
+    times_gesture(timeline, times, at)
+    prove is_playable(entries, cue_count(gestures[..at + 1]) - 1, lever)
+  }
+
+  claim every at in 0..cues.size { has_time(cues, at, lever) } by {
+    prove entry_fits(entries, at, times[at], times[at + 1], park, lever)
+  }
+}
