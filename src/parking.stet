@@ -14,21 +14,10 @@ fn arrange_around_changes(written: Song, timeline: Timeline) -> Score {
       and result.steps() <= 360 * timeline.box.tracks
   }
 
-  park = park_for(timeline)
+  park = Park { height: timeline.start_height(), shift: timeline.box.shift_steps }
   times = fit_changes(written, timeline, park)
   refuse_if_out_of_turns(written, timeline, times)
   assemble(written, timeline, times, park)
-}
-
-// A song starts with a sound, or else with the silence before one.
-fn park_for(timeline: Timeline) -> Park {
-  proved require is_all_playable(timeline)
-  claim is_park_of(result, timeline) by { parks_at_first_pitch(timeline) }
-
-  entries = timeline.entries
-  first_sound = demand_at(entries, if demand_at(entries, 0) is :silence { 1 } else { 0 })
-  height = if first_sound is :sweep(sung) { sung.from } else { 0 }
-  Park { height, shift: timeline.box.shift_steps }
 }
 
 // A sound lies between two changes. A chirp also leaves the piston time to come from park, and to

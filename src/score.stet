@@ -32,6 +32,7 @@ pub data Cue { sweep: Sweep?, start: Size, end: Size }
 
 pub type Score {
   pub readonly follower: Follower,
+  pub readonly start_height: Height,
   pub readonly cues: List<Cue>,
   pub readonly places: List<Place>,
   pub readonly stretches: List<Stretch>,
@@ -50,6 +51,9 @@ pub type Score {
 
   // Each is long enough for the piston's moves and the valve's.
   claim every at in 0..@cues.size { has_time(@cues, at, @follower) }
+
+  // The piston starts at the first pitch.
+  claim @start_height == first_height(@cues)
 
   // The piston parks where it starts, and every sound leaves it time to.
   claim if @park is some(park) {
@@ -138,6 +142,7 @@ fn assemble(written: Song, timeline: Timeline, times: [Size], park: Park?) -> Sc
 
   Score {
     follower: timeline.box.follower,
+    start_height: timeline.start_height(),
     cues,
     places,
     stretches: timeline.ranged_pauses.filter_map(pause => pause.stretch(entries, times)),

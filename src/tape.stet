@@ -107,8 +107,7 @@ fn piston_profile(arranged: Score) -> Profile {
   claim is_parked(result.heights, arranged.park)
 
   cues = arranged.cues
-  first_sound = cues.first_where(cue => cue.sweep is not none)?.sweep
-  var piston = Profile(arranged.follower, first_sound?.from else 0)
+  var piston = Profile(arranged.follower, arranged.start_height)
   for at, cue in cues {
     spec reached = if at == cues.size and path_at(cues, at - 1) is none { at - 1 } else { at }
 

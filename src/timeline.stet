@@ -82,6 +82,16 @@ fn Timeline.end(self) -> Mark {
   @entries.last()?.end else Mark { entries: 0, step: 0, spare: 0 }
 }
 
+// The piston starts at the song's first pitch, or at 0 if there's none.
+fn Timeline.start_height(self) -> Height {
+  proved require is_all_playable(self)
+  claim result == faithful.park_height(@gestures) by { parks_at_first_pitch(self) }
+
+  // A song starts with a sound, or else with the silence before one.
+  first = demand_at(@entries, if demand_at(@entries, 0) is :silence { 1 } else { 0 })
+  if first is :sweep(sung) { sung.from } else { 0 }
+}
+
 fn Timeline.add(edit self, phrase: Size, line_number: Int, gesture: Gesture) {
   claim @gestures == old @gestures + [gesture] and @box == old @box
   claim (old @marks).is_prefix_of(@marks)
