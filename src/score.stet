@@ -1,4 +1,8 @@
 // Gives each gesture its place among the cam's steps, and checks that the followers can make it.
+//
+// timeline.stet lays the song out as entries, with every pause at its shortest, and faults.stet
+// refuses it if any can't be played. With fixed changes, parking.stet then stretches pauses to make
+// room. Last, `assemble` turns the entries into cues, which are what the tape is made from.
 part timeline, faults, parking, proofs/stretching, proofs/earliest
 
 import ./faithful {
