@@ -4,6 +4,7 @@ import ./misfit { Impossible }
 import ./plain
 import ./plain_parking
 import ./samples { Part }
+import ./stages { misfits_in }
 
 const nightingale: [u8] = embed "../songs/nightingale.song"
 const fixed_nightingale: [u8] = embed "../songs/nightingale-fixed.song"
@@ -15,12 +16,9 @@ fn frames_of(text: Str) -> List<Frame> {
 }
 
 fn breathless_in(text: Str) -> List<Text> {
-  _ = frames_of(text) catch Impossible(impossible) {
-    expect impossible.misfits.all(found => found.reason is :out_of_air(_))
-    return impossible.misfits.map(found => found.phrase)
-  }
-
-  []
+  misfits = misfits_in(:build, text)
+  expect misfits.all(found => found.reason is :out_of_air(_))
+  misfits.map(found => found.phrase)
 }
 
 test "the valve is open exactly while the notes last, across a change of tracks" {
@@ -52,11 +50,6 @@ test "every phrase that runs out of air is reported once, and no other" {
     == ["a", "c"]
 }
 
-fn misfits_in(text: Str) -> List<Misfit> {
-  _ = build(song.parse(text)) catch Impossible(impossible) { return impossible.misfits }
-  []
-}
-
 type SmallBellows = Int where 5 <= it <= 20
 
 test "a song that fits the cams is refused just where a plain version runs out of air" (
@@ -65,7 +58,7 @@ test "a song that fits the cams is refused just where a plain version runs out o
   size: SmallBellows,
 ) {
   text = samples.singable_text_of(parts, step_ms).replace("bellows 1000", "bellows {size}")
-  expect misfits_in(text)
+  expect misfits_in(:build, text)
     == plain.short_of_air(song.parse(text), samples.tape_of(text).valve.heights)
 }
 
@@ -102,12 +95,13 @@ fn is_playable(text: Str) -> Bool {
 
 test "a song is accepted just if the plain version can play it" (seed: Int) {
   text = samples.varied_text(seed)
-  expect misfits_in(text).is_empty() == is_playable(text)
+  expect misfits_in(:build, text).is_empty() == is_playable(text)
 }
 
 // Without this, the tests that use them could quietly stop trying one of the verdicts.
 test "the varied songs meet with every verdict" {
-  reasons = List.filled_by(300, seed => misfits_in(samples.varied_text(seed)).first()?.reason)
+  reasons =
+    List.filled_by(300, seed => misfits_in(:build, samples.varied_text(seed)).first()?.reason)
   expect reasons.count(reason => reason is none) >= 50
   expect reasons.count(reason => reason is some(:out_of_range(_))) >= 10
   expect reasons.count(reason => reason is some(:too_brief(_, _))) >= 10
@@ -200,13 +194,13 @@ test "with fixed changes, the verdict, the times and the cams are a plain versio
 
 test "the songs for fixed changes meet with every verdict, and often stretch" {
   texts = List.filled_by(500, samples.fixed_text)
-  reasons = texts.map(text => misfits_in(text).first()?.reason)
+  reasons = texts.map(text => misfits_in(:build, text).first()?.reason)
   expect reasons.count(reason => reason is some(:too_brief(_, _))) >= 10
   expect reasons.count(reason => reason is some(:no_room(_, _, _))) >= 30
   expect reasons.count(reason => reason is some(:out_of_tracks(_, _))) >= 10
   expect reasons.count(reason => reason is some(:out_of_air(_))) >= 10
 
-  sung = texts.filter(text => misfits_in(text).is_empty())
+  sung = texts.filter(text => misfits_in(:build, text).is_empty())
   expect sung.count(text => build(song.parse(text)).stretches.size >= 2) >= 30
 }
 

@@ -3,36 +3,24 @@ import ./plain
 import ./samples { Part }
 import ./score
 import ./song { Song }
-
-fn spans_of(text: Str) -> List<(Int, Int)> {
-  written = song.parse(text)
-  places = score.arrange(written).places
-  split(samples.tape_of(text), places, written.machine).map(span => (span.start, span.end))
-}
-
-fn misfits_in(text: Str) -> List<(Text, Reason)> {
-  _ = spans_of(text) catch Impossible(impossible) {
-    return impossible.misfits.map(found => (found.phrase, found.reason))
-  }
-
-  []
-}
+import ./stages { misfit_at, misfits_in, spans_of }
 
 test "one track holds just under a turn" {
   expect spans_of("phrase a\nnote C7 1795") == [(0, 359)]
-  expect misfits_in("phrase a\nnote C7 1800") == [("a", :no_pause(0, 1800, 50))]
+  expect misfits_in(:split, "phrase a\nnote C7 1800") == [misfit_at(1, "a", :no_pause(0, 1800, 50))]
 }
 
 test "a track leaves room for the piston's way back" {
   // The climb from C6 back to C8 takes 17 steps.
   expect spans_of("phrase a\nslide C8 C6 1715") == [(0, 343)]
-  expect misfits_in("phrase a\nslide C8 C6 1720") == [("a", :no_pause(0, 1720, 50))]
+  expect misfits_in(:split, "phrase a\nslide C8 C6 1720")
+    == [misfit_at(1, "a", :no_pause(0, 1720, 50))]
 }
 
 test "a change needs a pause as long as the shift" {
   expect spans_of("phrase a\nnote C7 1000, pause 50, note C7 1000") == [(0, 210), (200, 410)]
-  expect misfits_in("phrase a\nnote C7 1000, pause 45\nphrase b\nnote C7 1000")
-    == [("a", :no_pause(0, 2045, 50)), ("b", :no_pause(0, 2045, 50))]
+  expect misfits_in(:split, "phrase a\nnote C7 1000, pause 45\nphrase b\nnote C7 1000")
+    == [misfit_at(1, "a", :no_pause(0, 2045, 50)), misfit_at(3, "b", :no_pause(0, 2045, 50))]
 }
 
 test "the change goes in the middle of the longest pause that will do" {
@@ -53,14 +41,14 @@ test "a long silence runs over blank tracks" {
 
 test "each run of sounds that's too long is reported, and no other phrase" {
   long = "note C7 2000, pause 100"
-  expect misfits_in("phrase a\n{long}\nphrase b\nnote C7 1500, pause 100\nphrase c\n{long}")
-    == [("a", :no_pause(0, 2000, 50)), ("c", :no_pause(3700, 5700, 50))]
+  expect misfits_in(:split, "phrase a\n{long}\nphrase b\nnote C7 1500, pause 100\nphrase c\n{long}")
+    == [misfit_at(1, "a", :no_pause(0, 2000, 50)), misfit_at(5, "c", :no_pause(3700, 5700, 50))]
 }
 
 test "the phrases that the box has no track for are reported" {
   call = "note C7 1500, pause 100"
-  expect misfits_in("tracks 1\nphrase a\n{call}\nphrase b\n{call}\nphrase c\n{call}")
-    == [("b", :out_of_tracks(3, 1)), ("c", :out_of_tracks(3, 1))]
+  expect misfits_in(:split, "tracks 1\nphrase a\n{call}\nphrase b\n{call}\nphrase c\n{call}")
+    == [misfit_at(4, "b", :out_of_tracks(3, 1)), misfit_at(6, "c", :out_of_tracks(3, 1))]
 }
 
 // Where the sounds start and end, if those with no room for a shift between them count as one.
@@ -89,14 +77,14 @@ fn reason_for(written: Song, start: Int, end: Int) -> Reason {
 
 // Once a run has stopped the song, a later one may or may not fit, by how the first is mended.
 // It's sure not to if it takes a whole turn.
-fn expect_runs_named(written: Song, stopped_at: Int, found: [(Text, Reason)]) {
-  var expected = List<(Text, Reason)>()
+fn expect_runs_named(written: Song, stopped_at: Int, found: [Misfit]) {
+  var expected = List<Misfit>()
   for (start, end) in unbroken_runs(written).filter(((_, end)) => end > stopped_at) {
     reason = reason_for(written, start, end)
-    if expected.is_empty() or end - start >= 360 or found.any(((_, given)) => given == reason) {
+    if expected.is_empty() or end - start >= 360 or found.any(given => given.reason == reason) {
       for index, place in plain.places(written) {
         if place.0 < end and start < place.1 {
-          expected.push((written.phrases[index].name, reason))
+          expected.push(plain.misfit_of(written.phrases[index], reason))
         }
       }
     }
@@ -112,7 +100,7 @@ fn expect_plain_verdict(text: Str) {
   (strips, tracks) = (samples.tape_of(text), written.machine.tracks)
   reaches = plain.reaches(strips, written.machine.shift_steps)
   needed = reaches.find(strips.steps()) else {
-    expect_runs_named(written, reaches[reaches.size - 1], misfits_in(text))
+    expect_runs_named(written, reaches[reaches.size - 1], misfits_in(:split, text))
     return
   }
 
@@ -120,8 +108,8 @@ fn expect_plain_verdict(text: Str) {
     expect spans_of(text).size == needed
   } else {
     left_over = written.phrases[plain.places(written).count(place => place.1 <= reaches[tracks])..]
-    expect misfits_in(text)
-      == left_over.map(phrase => (phrase.name, Reason.out_of_tracks(needed, tracks)))
+    expect misfits_in(:split, text)
+      == left_over.map(phrase => plain.misfit_of(phrase, :out_of_tracks(needed, tracks)))
   }
 }
 
@@ -152,9 +140,10 @@ test "no track is said to be too small for a call that it holds, nor large enoug
   shift: ShiftSteps,
 ) {
   (box, call) = ("step 1\nshift {shift}\n", "phrase call\nslide {from} {to} {steps}\n")
-  fits_alone = misfits_in("{box}{call}").is_empty()
+  fits_alone = misfits_in(:split, "{box}{call}").is_empty()
   before = "phrase before\nnote C6 100, pause {shift + 17}\n"
-  for (phrase, reason) in misfits_in("{box}{before}{call}phrase after\npause 99, note C8 100") {
+  text = "{box}{before}{call}phrase after\npause 99, note C8 100"
+  for Misfit { phrase, reason, .. } in misfits_in(:split, text) {
     expect phrase == "call"
     expect if fits_alone { reason is :hemmed_in(_, _) } else { reason is :no_pause(_, _, _) }
   }
