@@ -3,17 +3,11 @@ import ./machine { StepMs }
 import ./misfit { Impossible }
 import ./plain
 import ./plain_parking
-import ./samples { Part }
-import ./stages { misfits_in }
+import ./samples { Part, SmallBellows }
+import ./stages { bird_of, frames_of, misfits_in, tape_of }
 
 const nightingale: [u8] = embed "../songs/nightingale.song"
 const fixed_nightingale: [u8] = embed "../songs/nightingale-fixed.song"
-
-fn frames_of(text: Str) -> List<Frame> {
-  var frames = List<Frame>()
-  build(song.parse(text)).play((_, frame) => frames.push(frame))
-  frames
-}
 
 fn breathless_in(text: Str) -> List<Text> {
   misfits = misfits_in(:build, text)
@@ -22,7 +16,7 @@ fn breathless_in(text: Str) -> List<Text> {
 }
 
 test "the valve is open exactly while the notes last, across a change of tracks" {
-  frames = frames_of("phrase a\npause 100, note C7 1000, pause 200, note C7 900")
+  frames = frames_of(bird_of("phrase a\npause 100, note C7 1000, pause 200, note C7 900"))
   expect frames.size == 2201 and frames[0].track == 0 and frames[2200].track == 1
   for frame in frames {
     expect (frame.valve > 0) == (100 < frame.ms < 1100 or 1300 < frame.ms < 2200)
@@ -30,7 +24,7 @@ test "the valve is open exactly while the notes last, across a change of tracks"
 }
 
 test "the beak opens just after the valve, and shuts in a pause" {
-  frames = frames_of("phrase a\nnote C7 100, pause 100")
+  frames = frames_of(bird_of("phrase a\nnote C7 100, pause 100"))
   expect frames[15].valve == fraction.one and frames[15].beak < fraction.percent(70)
   expect frames[80].beak > fraction.percent(99) and frames[200].beak < fraction.percent(1)
 }
@@ -50,8 +44,6 @@ test "every phrase that runs out of air is reported once, and no other" {
     == ["a", "c"]
 }
 
-type SmallBellows = Int where 5 <= it <= 20
-
 test "a song that fits the cams is refused just where a plain version runs out of air" (
   parts: List<Part>,
   step_ms: StepMs,
@@ -59,7 +51,7 @@ test "a song that fits the cams is refused just where a plain version runs out o
 ) {
   text = samples.singable_text_of(parts, step_ms).replace("bellows 1000", "bellows {size}")
   expect misfits_in(:build, text)
-    == plain.short_of_air(song.parse(text), samples.tape_of(text).valve.heights)
+    == plain.short_of_air(song.parse(text), tape_of(text).valve.heights)
 }
 
 // This doesn't rest on the plain version. An open valve lets out at most 24 ml a second.
@@ -81,7 +73,7 @@ test "more tracks can leave a song with little air to spare short of it" {
 }
 
 test "a trill with three steps to a shake goes up in one, and down in two" {
-  frames = frames_of("phrase a\ntrill C7 C#7 300 20")
+  frames = frames_of(bird_of("phrase a\ntrill C7 C#7 300 20"))
   for shake in 0..20 {
     expect [0, 5, 10, 15].map(ms => frames[15 * shake + ms].piston / fraction.one)
       == [170, 180, 175, 170]
@@ -90,7 +82,7 @@ test "a trill with three steps to a shake goes up in one, and down in two" {
 
 fn is_playable(text: Str) -> Bool {
   plain.has_cams(text)
-    and plain.short_of_air(song.parse(text), samples.tape_of(text).valve.heights).is_empty()
+    and plain.short_of_air(song.parse(text), tape_of(text).valve.heights).is_empty()
 }
 
 test "a song is accepted just if the plain version can play it" (seed: Int) {
@@ -112,7 +104,7 @@ test "the varied songs meet with every verdict" {
 
 test "a song that's accepted never lacks air, or changes tracks in a sound" (parts: List<Part>) {
   text = "bellows 8\n{samples.text_of(parts.first_items(20))}"
-  frames = frames_of(text) catch e {
+  frames = frames_of(bird_of(text)) catch e {
     expect e is Impossible(_) and not is_playable(text)
     return
   }
@@ -201,7 +193,7 @@ test "the songs for fixed changes meet with every verdict, and often stretch" {
   expect reasons.count(reason => reason is some(:out_of_air(_))) >= 10
 
   sung = texts.filter(text => misfits_in(:build, text).is_empty())
-  expect sung.count(text => build(song.parse(text)).stretches.size >= 2) >= 30
+  expect sung.count(text => bird_of(text).stretches.size >= 2) >= 30
 }
 
 fn song_in(file: [u8]) -> Song { song.parse(file.utf8() else panic("it's text")) }
@@ -223,11 +215,11 @@ fn misfits_with_governor(built: Bird, step_ms: StepMs) -> List<Misfit> {
 }
 
 test "a song can run out of air at a slower speed, or at a faster one" {
-  long = build(song.parse("phrase a\nnote C7 1500"))
+  long = bird_of("phrase a\nnote C7 1500")
   expect misfits_with_governor(long, 4).is_empty()
   expect misfits_with_governor(long, 20) is [Misfit { reason: :out_of_air(_), .. }]
 
-  tight = build(song.parse("step 8\ntracks 2\nbellows 5\nphrase a\nnote C7 824"))
+  tight = bird_of("step 8\ntracks 2\nbellows 5\nphrase a\nnote C7 824")
   expect misfits_with_governor(tight, 8).is_empty()
   expect misfits_with_governor(tight, 7) is [Misfit { reason: :out_of_air(638), .. }]
 }
@@ -262,6 +254,6 @@ fn degrees_of(built: Bird) -> List<(Size, Size, Int, Int)> {
 }
 
 test "a governor moves nothing to another degree or track" (seed: Int, step_ms: StepMs) {
-  built = build(song.parse(samples.crowded_text(seed)))
+  built = bird_of(samples.crowded_text(seed))
   expect degrees_of(built.with_governor(step_ms)) == degrees_of(built)
 }

@@ -1,18 +1,11 @@
-import ./bird
 import ./machine { StepMs, TrackCount }
 import ./plain
-import ./samples { Part }
-import ./song
-
-fn frames_of(cams: Stack, box: Machine) -> List<Frame> {
-  var frames = List<Frame>()
-  play(cams, box, frame => frames.push(frame))
-  frames
-}
+import ./samples { Part, SmallBellows }
+import ./stages { bird_of, frames_of, tape_of }
 
 test "the piston and the valve move evenly between two steps" {
-  built = bird.build(song.parse("step 4\nphrase a\nslide C7 D7 24"))
-  frames = frames_of(built.cams, built.machine)[..5]
+  built = bird_of("step 4\nphrase a\nslide C7 D7 24")
+  frames = frames_of(built)[..5]
   expect frames.map(frame => frame.piston * 100 / fraction.one)
     == [17000, 17075, 17150, 17225, 17300]
   expect frames.map(frame => fraction.rounded(4500, frame.valve)) == [0, 375, 750, 1125, 1500]
@@ -26,8 +19,8 @@ fn height_at(cam: [u8], degrees: F64) -> F64 {
 }
 
 test "at every millisecond, the followers are on the cams" (parts: List<Part>, step_ms: StepMs) {
-  built = bird.build(song.parse(samples.singable_text_of(parts, step_ms)))
-  frames = frames_of(built.cams, built.machine)
+  built = bird_of(samples.singable_text_of(parts, step_ms))
+  frames = frames_of(built)
   expect frames.size == built.cams.steps() * step_ms + 1
 
   for ms, frame in frames {
@@ -40,8 +33,6 @@ test "at every millisecond, the followers are on the cams" (parts: List<Part>, s
   }
 }
 
-type SmallBellows = Int where 5 <= it <= 20
-
 // The cams are cut for large bellows, so the small ones that play them may run out.
 test "at every millisecond, the air and the breaths are a plain version's" (
   parts: List<Part>,
@@ -49,22 +40,24 @@ test "at every millisecond, the air and the breaths are a plain version's" (
   bellows_ml: SmallBellows,
 ) {
   text = samples.singable_text_of(parts, step_ms)
-  built = bird.build(song.parse(text))
+  built = bird_of(text)
   box = Machine { ..built.machine, bellows_ml }
-  frames = frames_of(built.cams, box)
-  for ms, air in plain.air_supply(samples.tape_of(text).valve.heights, box) {
-    frame = frames[ms]
-    expect (frame.fullness, frame.breath is not none, frame.is_out_of_air)
-      == (air.fullness, air.is_breathing, air.is_short)
-  }
+  var played = List<plain.Air>()
+  play(built.cams, box, frame => played.push(plain.Air {
+    fullness: frame.fullness,
+    is_breathing: frame.breath is not none,
+    is_short: frame.is_out_of_air,
+  }))
+
+  for ms, air in plain.air_supply(tape_of(text).valve.heights, box) { expect played[ms] == air }
 }
 
 test "at any speed, the spring loses 30% of its torque over one turn for each track" (
   tracks: TrackCount,
 ) {
   step_ms = each(1..21)
-  built = bird.build(song.parse("step {step_ms}\ntracks {tracks}\nphrase a\npause {359 * step_ms}"))
-  for frame in frames_of(built.cams, built.machine) {
+  built = bird_of("step {step_ms}\ntracks {tracks}\nphrase a\npause {359 * step_ms}")
+  for frame in frames_of(built) {
     turns = F64(frame.ms) / F64(360 * step_ms)
     expect (F64(frame.torque) - 65536.0 * (1.0 - 0.3 * turns / F64(tracks))).abs() < 2.0
   }

@@ -3,8 +3,8 @@
 // of the code that decides on a refusal.
 import ./machine { Machine, StepMs }
 import ./misfit { Misfit, Reason }
-import ./samples
 import ./song { Gesture, Phrase, Song, Sound }
+import ./stages { tape_of }
 import ./tape { Tape }
 
 pub fn nearest_step(ms: Int, box: Machine) -> Int { (2 * ms + box.step_ms) / (2 * box.step_ms) }
@@ -188,7 +188,7 @@ pub fn reaches(strips: Tape, shift: Int) -> List<Int> {
 pub fn has_cams(text: Str) -> Bool {
   written = song.parse(text)
   if not out_of_reach(written).is_empty() { return false }
-  strips = samples.tape_of(text)
+  strips = tape_of(text)
   reaches(strips, written.machine.shift_steps)
     .first_items(written.machine.tracks + 1)
     .has(strips.steps())

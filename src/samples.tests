@@ -1,11 +1,10 @@
 // Generated songs, which several modules' tests share.
 import random
 import ./machine { StepMs }
-import ./score
 import ./song
-import ./tape { Tape }
 
-type Pitch = Int where 1047 <= it <= 4186
+pub type Pitch = Int where 1047 <= it <= 4186
+pub type SmallBellows = Int where 5 <= it <= 20
 type Ms = Int where 0 <= it <= 400
 type Shakes = Int where 1 <= it <= 4
 
@@ -39,8 +38,6 @@ pub fn text_of(parts: [Part]) -> Text {
 
   text + "phrase end\npause 20\n"
 }
-
-pub fn tape_of(text: Str) -> Tape { tape.unroll(score.arrange(song.parse(text))) }
 
 // A song that leaves no reason to refuse it, at any speed. Each part has time for the widest leap,
 // every second one is followed by a pause to change tracks in, and the bellows outlast them all.

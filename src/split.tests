@@ -1,9 +1,9 @@
 import ./misfit { Reason }
 import ./plain
-import ./samples { Part }
+import ./samples { Part, Pitch }
 import ./score
 import ./song { Song }
-import ./stages { misfit_at, misfits_in, spans_of }
+import ./stages { misfit_at, misfits_in, spans_of, tape_of }
 
 test "one track holds just under a turn" {
   expect spans_of("phrase a\nnote C7 1795") == [(0, 359)]
@@ -97,7 +97,7 @@ fn expect_plain_verdict(text: Str) {
   written = song.parse(text)
   if not plain.out_of_reach(written).is_empty() { return }  // It doesn't get as far as a split.
 
-  (strips, tracks) = (samples.tape_of(text), written.machine.tracks)
+  (strips, tracks) = (tape_of(text), written.machine.tracks)
   reaches = plain.reaches(strips, written.machine.shift_steps)
   needed = reaches.find(strips.steps()) else {
     expect_runs_named(written, reaches[reaches.size - 1], misfits_in(:split, text))
@@ -129,7 +129,6 @@ test "the same, for varied songs in small boxes" (seed: Int) {
   expect_plain_verdict(samples.varied_text(seed))
 }
 
-type Pitch = Int where 1047 <= it <= 4186
 type NearlyATurn = Int where 330 <= it <= 360
 
 // This doesn't rest on the plain version. The box itself says whether a track holds the call alone.
@@ -158,7 +157,7 @@ fn margin_of(valve: [u8], change: Span) -> Int {
 
 test "no change could go anywhere else and be further from the ends of its pause" (seed: Int) {
   text = samples.crowded_text(seed)
-  (written, strips) = (song.parse(text), samples.tape_of(text))
+  (written, strips) = (song.parse(text), tape_of(text))
   (valve, shift) = (strips.valve.heights, written.machine.shift_steps)
   spans = split(strips, score.arrange(written).places, written.machine)
 

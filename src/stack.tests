@@ -4,10 +4,11 @@ import ./samples { Part }
 import ./score
 import ./song
 import ./split
+import ./stages { tape_of }
 
 fn stack_of(text: Str) -> Stack {
   written = song.parse(text)
-  strips = samples.tape_of(text)
+  strips = tape_of(text)
   spans = split.split(strips, score.arrange(written).places, written.machine)
   cut_for_free_changes(strips, spans, written.machine.shift_steps)
 }
@@ -33,7 +34,7 @@ test "the piston may be moving in a change, and the two piston cams move togethe
 }
 
 test "the check rejects a change in a sound, a gap, a track that's too long and a lost ending" {
-  strips = samples.tape_of("phrase a\nnote C7 1000, pause 50, note C7 1000")
+  strips = tape_of("phrase a\nnote C7 1000, pause 50, note C7 1000")
   expect is_valid_split(strips, [Span { start: 0, end: 210 }, Span { start: 200, end: 410 }], 10)
 
   ends: List<(Int, Int)> =

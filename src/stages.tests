@@ -1,12 +1,15 @@
 // Takes a song's text through the program's stages, for several modules' tests.
 import ./bird { Bird }
 import ./misfit { Impossible, Misfit, Reason }
-import ./samples { tape_of }
+import ./movement { Frame }
 import ./score { Score }
 import ./song
 import ./split
+import ./tape { Tape }
 
 pub fn score_of(text: Str) -> Score { score.arrange(song.parse(text)) }
+
+pub fn tape_of(text: Str) -> Tape { tape.unroll(score_of(text)) }
 
 // The steps at which each track starts and ends, with free changes.
 pub fn spans_of(text: Str) -> List<(Int, Int)> {
@@ -15,6 +18,12 @@ pub fn spans_of(text: Str) -> List<(Int, Int)> {
 }
 
 pub fn bird_of(text: Str) -> Bird { bird.build(song.parse(text)) }
+
+pub fn frames_of(built: Bird) -> List<Frame> {
+  var frames = List<Frame>()
+  built.play((_, frame) => frames.push(frame))
+  frames
+}
 
 // The stages that may refuse a song. Each includes those before it.
 pub type Stage = arrange | split | build

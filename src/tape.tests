@@ -2,8 +2,9 @@ import ./machine { StepMs }
 import ./misfit { Impossible }
 import ./pitch
 import ./plain
-import ./samples { Part, tape_of }
+import ./samples { Part, Pitch }
 import ./song
+import ./stages { tape_of }
 
 test "a slide, a pause and a note, worked by hand" {
   strips = tape_of("phrase a\npause 5, slide C7 D7 30, pause 10, note C7 15")
@@ -110,7 +111,6 @@ test "in a pause, the piston moves evenly to the next sound's pitch" (seed: Int)
   }
 }
 
-type Pitch = Int where 1047 <= it <= 4186
 type NoteSteps = Int where 2 <= it <= 40
 
 // This looks only at the piston's cam, and doesn't rest on the plain version.

@@ -1,9 +1,8 @@
-import ./bird
-import ./song
+import ./stages { bird_of, frames_of }
 
 fn sound_of(text: Str) -> List<i16> {
   var pipe = Whistle(), sound = List<i16>()
-  bird.build(song.parse(text)).play((_, frame) => sound.extend(pipe.blow(frame)))
+  bird_of(text).play((_, frame) => sound.extend(pipe.blow(frame)))
   for _ in 0..ring_out_ms { sound.extend(pipe.ring_out()) }
   sound
 }
@@ -119,10 +118,8 @@ test "the sound matches a plain version while everything changes" (
 }
 
 test "the sound of slides, trills and breaths matches a plain version" {
-  var frames = List<Frame>()
   text = "phrase a\nslide C6 C8 1000, trill C8 G7 300 5, pause 200, slide G7 D6 90, note C7 300"
-  bird.build(song.parse(text)).play((_, frame) => frames.push(frame))
-  expect_plain_sound(frames)
+  expect_plain_sound(frames_of(bird_of(text)))
 }
 
 test "the loudest tone, hiss and breath together fit in a sample" {
