@@ -80,14 +80,9 @@ test "a trill with three steps to a shake goes up in one, and down in two" {
   }
 }
 
-fn is_playable(text: Str) -> Bool {
-  plain.has_cams(text)
-    and plain.short_of_air(song.parse(text), tape_of(text).valve.heights).is_empty()
-}
-
 test "a song is accepted just if the plain version can play it" (seed: Int) {
   text = samples.varied_text(seed)
-  expect misfits_in(:build, text).is_empty() == is_playable(text)
+  expect misfits_in(:build, text).is_empty() == plain.can_play(text)
 }
 
 // Without this, the tests that use them could quietly stop trying one of the verdicts.
@@ -105,11 +100,11 @@ test "the varied songs meet with every verdict" {
 test "a song that's accepted never lacks air, or changes tracks in a sound" (parts: List<Part>) {
   text = "bellows 8\n{samples.text_of(parts.first_items(20))}"
   frames = frames_of(bird_of(text)) catch e {
-    expect e is Impossible(_) and not is_playable(text)
+    expect e is Impossible(_) and not plain.can_play(text)
     return
   }
 
-  expect is_playable(text)
+  expect plain.can_play(text)
   for ms, frame in frames {
     expect frame.ms == ms and not frame.is_out_of_air
     if ms > 0 and frame.track != frames[ms - 1].track {
@@ -118,52 +113,9 @@ test "a song that's accepted never lacks air, or changes tracks in a sound" (par
   }
 }
 
-// The tape that a box with free changes would play, once the pauses have their lengths.
-fn unparked_tape(stretched: Song) -> tape.Tape {
-  tape.unroll(score.arrange(Song {
-    ..stretched,
-    machine: Machine { ..stretched.machine, changes: :free },
-  }))
-}
-
-fn plain_fixed_verdict(written: Song) -> List<Misfit> {
-  var found = plain.out_of_reach(written)
-  if found.is_empty() { found = plain_parking.no_room(written) }
-  if not found.is_empty() { return found }
-
-  stretched = plain_parking.stretched(written)
-  found = plain_parking.out_of_turns(stretched)
-  if found.is_empty() {
-    plain.short_of_air(stretched, unparked_tape(stretched).valve.heights)
-  } else {
-    found
-  }
-}
-
-fn stretches_between(written: Song, stretched: Song) -> List<Stretch> {
-  box = written.machine
-  before = plain_parking.written_out(written).phrases.flat_map(phrase => phrase.lines)
-  var found = List<Stretch>(), ms = 0
-  for at, line in stretched.phrases.flat_map(phrase => phrase.lines) {
-    start = plain.nearest_step(ms, box)
-    ms += line.gestures[0].ms
-    gain = (line.gestures[0].ms - before[at].gestures[0].ms) / box.step_ms
-    if gain > 0 {
-      found.push(Stretch {
-        line_number: line.number,
-        start,
-        end: plain.nearest_step(ms, box),
-        gain,
-      })
-    }
-  }
-
-  found
-}
-
 test "with fixed changes, the verdict, the times and the cams are a plain version's" (seed: Int) {
   written = song.parse(samples.fixed_text(seed))
-  expected = plain_fixed_verdict(written)
+  expected = plain_parking.verdict(written)
   built = build(written) catch Impossible(impossible) {
     expect impossible.misfits == expected
     return
@@ -172,9 +124,9 @@ test "with fixed changes, the verdict, the times and the cams are a plain versio
   expect expected.is_empty()
   stretched = plain_parking.stretched(written)
   expect built.places.map(place => (place.start, place.end)) == plain.places(stretched)
-  expect built.stretches == stretches_between(written, stretched)
+  expect built.stretches == plain_parking.stretches_between(written, stretched)
 
-  strips = unparked_tape(stretched)
+  strips = plain_parking.unparked_tape(stretched)
   piston = plain_parking.parked_piston(stretched, strips.piston.heights)
   expect built.cams.steps() == strips.steps() and built.cams.tracks.size * 360 + 1 == piston.size
   for step, height in built.cams.tracks.flat_map(track => track.piston) {
@@ -234,7 +186,7 @@ test "with a governor, a song is refused just where a plain version runs out of 
     written
   }
 
-  valve = unparked_tape(played).valve.heights
+  valve = plain_parking.unparked_tape(played).valve.heights
   for step_ms in [1, 1 + seed.floor_mod(19), 20] {
     expect misfits_with_governor(built, step_ms) == plain.short_of_air_at(step_ms, played, valve)
   }

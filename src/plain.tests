@@ -184,6 +184,30 @@ pub fn reaches(strips: Tape, shift: Int) -> List<Int> {
   furthest
 }
 
+// Where the sounds start and end, if those with no room for a shift between them count as one.
+pub fn unbroken_runs(written: Song) -> List<(Int, Int)> {
+  var runs = List<(Int, Int)>()
+  for timed in timetable(written).filter(timed => timed.sound != :pause) {
+    if runs.last() is some((_, end)) and timed.start - end < written.machine.shift_steps {
+      runs[runs.size - 1].1 = timed.end
+    } else {
+      runs.push((timed.start, timed.end))
+    }
+  }
+
+  runs
+}
+
+// A run fits a track alone if that leaves the piston time to get back to its first pitch.
+pub fn reason_for_run(written: Song, start: Int, end: Int) -> Reason {
+  box = written.machine
+  inside = timetable(written).filter(timed => start <= timed.start and timed.end <= end)
+  turns = inside.flat_map(timed => pitches(timed.sound))
+  way_back = max(1, steps_between(turns[turns.size - 1], turns[0], box))
+  if end - start + way_back <= 360 { return :hemmed_in(start * box.step_ms, end * box.step_ms) }
+  :no_pause(start * box.step_ms, end * box.step_ms, box.shift_steps * box.step_ms)
+}
+
 // Whether the song's cams can be cut for its box.
 pub fn has_cams(text: Str) -> Bool {
   written = song.parse(text)
@@ -246,4 +270,9 @@ pub fn short_of_air_at(step_ms: StepMs, written: Song, valve: [u8]) -> List<Misf
   }
 
   found
+}
+
+// Whether a song with free changes has to be accepted.
+pub fn can_play(text: Str) -> Bool {
+  has_cams(text) and short_of_air(song.parse(text), tape_of(text).valve.heights).is_empty()
 }

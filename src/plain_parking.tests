@@ -3,7 +3,9 @@
 import ./machine { Machine }
 import ./misfit { Misfit, Reason }
 import ./plain
+import ./score { Stretch }
 import ./song { Gesture, Line, Song }
+import ./tape { Tape }
 
 // Sounds that touch, and the steps that the silence before them may take.
 data Chirp { phrase: Text, from_hertz: Int, to_hertz: Int, steps: Int, least: Int, most: Int }
@@ -102,8 +104,23 @@ fn earliest_ends(chirps: [Chirp], box: Machine) -> List<Int>? {
   if ends[0].is_empty() { none } else { ends[1..].map(steps => steps[0]) }
 }
 
+// What the first round to find anything refuses.
+pub fn verdict(written: Song) -> List<Misfit> {
+  var found = plain.out_of_reach(written)
+  if found.is_empty() { found = no_room(written) }
+  if not found.is_empty() { return found }
+
+  played = stretched(written)
+  found = out_of_turns(played)
+  if found.is_empty() {
+    plain.short_of_air(played, unparked_tape(played).valve.heights)
+  } else {
+    found
+  }
+}
+
 // The second round.
-pub fn no_room(written: Song) -> List<Misfit> {
+fn no_room(written: Song) -> List<Misfit> {
   (chirps, box) = (chirps_in(written), written.machine)
   var end = 0
   for at, chirp in chirps {
@@ -126,7 +143,7 @@ pub fn no_room(written: Song) -> List<Misfit> {
 }
 
 // The third round, for a song that's been stretched.
-pub fn out_of_turns(stretched: Song) -> List<Misfit> {
+fn out_of_turns(stretched: Song) -> List<Misfit> {
   (places, tracks) = (plain.places(stretched), stretched.machine.tracks)
   reason = Reason.out_of_tracks((places[places.size - 1].1 + 359) / 360, tracks)
   stretched.phrases[places.count(place => place.1 <= 360 * tracks)..].map(
@@ -185,6 +202,36 @@ pub fn stretched(written: Song) -> Song {
   }
 
   song
+}
+
+// The pauses that are longer in the stretched song than in the written one.
+pub fn stretches_between(written: Song, stretched: Song) -> List<Stretch> {
+  box = written.machine
+  before = written_out(written).phrases.flat_map(phrase => phrase.lines)
+  var found = List<Stretch>(), ms = 0
+  for at, line in stretched.phrases.flat_map(phrase => phrase.lines) {
+    start = plain.nearest_step(ms, box)
+    ms += line.gestures[0].ms
+    gain = (line.gestures[0].ms - before[at].gestures[0].ms) / box.step_ms
+    if gain > 0 {
+      found.push(Stretch {
+        line_number: line.number,
+        start,
+        end: plain.nearest_step(ms, box),
+        gain,
+      })
+    }
+  }
+
+  found
+}
+
+// The tape that a box with free changes would play, once the pauses have their lengths.
+pub fn unparked_tape(stretched: Song) -> Tape {
+  tape.unroll(score.arrange(Song {
+    ..stretched,
+    machine: Machine { ..stretched.machine, changes: :free },
+  }))
 }
 
 // The piston's path through whole turns, given its path when nothing has to park.

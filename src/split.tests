@@ -1,4 +1,3 @@
-import ./misfit { Reason }
 import ./plain
 import ./samples { Part, Pitch }
 import ./score
@@ -51,36 +50,12 @@ test "the phrases that the box has no track for are reported" {
     == [misfit_at(4, "b", :out_of_tracks(3, 1)), misfit_at(6, "c", :out_of_tracks(3, 1))]
 }
 
-// Where the sounds start and end, if those with no room for a shift between them count as one.
-fn unbroken_runs(written: Song) -> List<(Int, Int)> {
-  var runs = List<(Int, Int)>()
-  for timed in plain.timetable(written).filter(timed => timed.sound != :pause) {
-    if runs.last() is some((_, end)) and timed.start - end < written.machine.shift_steps {
-      runs[runs.size - 1].1 = timed.end
-    } else {
-      runs.push((timed.start, timed.end))
-    }
-  }
-
-  runs
-}
-
-// A run fits a track alone if that leaves the piston time to get back to its first pitch.
-fn reason_for(written: Song, start: Int, end: Int) -> Reason {
-  box = written.machine
-  inside = plain.timetable(written).filter(timed => start <= timed.start and timed.end <= end)
-  pitches = inside.flat_map(timed => plain.pitches(timed.sound))
-  way_back = max(1, plain.steps_between(pitches[pitches.size - 1], pitches[0], box))
-  if end - start + way_back <= 360 { return :hemmed_in(start * box.step_ms, end * box.step_ms) }
-  :no_pause(start * box.step_ms, end * box.step_ms, box.shift_steps * box.step_ms)
-}
-
 // Once a run has stopped the song, a later one may or may not fit, by how the first is mended.
 // It's sure not to if it takes a whole turn.
 fn expect_runs_named(written: Song, stopped_at: Int, found: [Misfit]) {
   var expected = List<Misfit>()
-  for (start, end) in unbroken_runs(written).filter(((_, end)) => end > stopped_at) {
-    reason = reason_for(written, start, end)
+  for (start, end) in plain.unbroken_runs(written).filter(((_, end)) => end > stopped_at) {
+    reason = plain.reason_for_run(written, start, end)
     if expected.is_empty() or end - start >= 360 or found.any(given => given.reason == reason) {
       for index, place in plain.places(written) {
         if place.0 < end and start < place.1 {
