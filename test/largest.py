@@ -1,45 +1,21 @@
 #!/usr/bin/env python3
 # Runs the largest box through each command, and checks the rules again on what's printed.
 import os
-import subprocess
 import wave
+
+from songbird import check_slopes, read_cams, run
 
 STEP_MS, SHIFT, CLIMB, FALL, CALLS = 20, 10, 15, 40, 256
 CALL = "slide C6 C8 1000, trill C8 G7 2000 10, pause 1400, slide G7 D6 1000, pause 1540"
 CALL_MS = 6940
 
-
-def run(command, *options):
-    return subprocess.run(
-        [os.environ["PROGRAM"], command, "song", *options], check=True, capture_output=True, text=True
-    ).stdout
-
-
-def read_cams(text):
-    """Returns the heights in each cam, and the angles at which each track starts and ends."""
-    cams, arcs = [], []
-    for line in text.splitlines():
-        words = line.rstrip(".").split()
-        if line.startswith("# Played"):
-            arcs.append([int(word) for word in words if word.isdigit()])
-        elif line.startswith("track"):
-            cams.append([])
-        elif line.startswith(" "):
-            cams[-1] += map(int, words)
-    return cams, arcs
-
-
 with open("song", "w") as song:
     song.write(f"tracks 256\nstep {STEP_MS}\nbellows 100\n")
     song.writelines(f"phrase call{n}\n{CALL}\n" for n in range(CALLS))
 
-cams, arcs = read_cams(run("cams"))
-pistons, valves = cams[0::2], cams[1::2]
+pistons, valves, arcs = read_cams(run("cams", "song"))
 assert len(pistons) == len(valves) == len(arcs) == CALLS
-
-for cam in cams:
-    assert len(cam) == 360
-    assert all(-FALL <= cam[angle] - cam[angle - 1] <= CLIMB for angle in range(360))
+check_slopes(pistons + valves, CLIMB, FALL)
 
 for track in range(1, len(arcs)):
     start = arcs[track][0]
@@ -49,7 +25,7 @@ for track in range(1, len(arcs)):
         assert pistons[track - 1][angle] == pistons[track][angle]
 
 # The motion is that of the printed cams, and the valve is open just when the song says.
-rows = run("motion").splitlines()[1:]
+rows = run("motion", "song").splitlines()[1:]
 assert len(rows) == CALLS * CALL_MS // STEP_MS + 1
 for step, row in enumerate(rows):
     ms, track, piston, valve_percent = map(int, row.split(",")[:4])
@@ -57,11 +33,11 @@ for step, row in enumerate(rows):
     is_sung = 0 < ms % CALL_MS < 3000 or 4400 < ms % CALL_MS < 5400
     assert (valve_percent > 0) == (valves[track - 1][step % 360] > 0) == is_sung
 
-phrases = [line.split() for line in run("plan").splitlines() if line.startswith("call")]
+phrases = [line.split() for line in run("plan", "song").splitlines() if line.startswith("call")]
 assert [int(words[1]) for words in phrases] == [n * CALL_MS for n in range(CALLS)]
 
 # Half an hour in, the last call's final slide is still on time.
-run("sing", "--out", "song.wav")
+run("sing", "song", "--out", "song.wav")
 with wave.open("song.wav") as recording:
     assert recording.getparams()[:4] == (1, 2, 48000, (CALLS * CALL_MS + 41) * 48)
     for ms, is_sung in [(4380, False), (4440, True), (5360, True), (5420, False)]:

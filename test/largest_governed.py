@@ -2,8 +2,8 @@
 # Cuts the largest box for the fastest step and plays it at the slowest, and then the other way round.
 # Each has to give the answers of the same song, written for that speed.
 import filecmp
-import os
-import subprocess
+
+from songbird import run
 
 CALLS = 256
 
@@ -18,15 +18,12 @@ def song(step_ms, changes):
     return box + f"phrase call\n{call}\n" * CALLS
 
 
-def run(text, command, *options):
-    subprocess.run([os.environ["PROGRAM"], command, "-", *options], input=text, text=True, check=True)
-
-
 for changes in ["free", "fixed"]:
     for step_ms, governor_ms in [(1, 20), (20, 1)]:
+        governed, written = song(step_ms, changes), song(governor_ms, changes)
         for command in ["sing", "motion", "plan"]:
-            run(song(step_ms, changes), command, "--governor", str(governor_ms), "--out", "governed")
-            run(song(governor_ms, changes), command, "--out", "written")
+            run(command, "-", "--governor", str(governor_ms), "--out", "governed", song=governed)
+            run(command, "-", "--out", "written", song=written)
             filecmp.clear_cache()
             assert filecmp.cmp("governed", "written", shallow=False), (changes, step_ms, command)
 
