@@ -9,7 +9,7 @@ test "each note in the whistle's range has a piano's pitch" {
     == [1047, 1109, 1175, 1245, 1319, 1397, 1480, 1568, 1661, 1760, 1865, 1976]
 }
 
-test "what isn't a pitch" {
+test "a word that's neither a note nor a number of hertz isn't a pitch" {
   expect parse(each("", "0", "-5", "H7", "c7", " 7", "C", "C#", "C77", "99999999999999999999"))
     is none
 }

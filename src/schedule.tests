@@ -66,7 +66,7 @@ fn tight_slots(seed: Int) -> List<Slot> {
   slots
 }
 
-test "it agrees with trying every length" (seed: Int) {
+test "the search for a schedule agrees with trying every length" (seed: Int) {
   slots = tight_slots(seed)
   schedules = all_schedules(slots)
   if earliest(slots) is some(times) {

@@ -59,7 +59,7 @@ test "a song that no box could hold is refused before it's expanded" {
     == [misfit_at(3, "b", :past_largest_box), misfit_at(5, "c", :past_largest_box)]
 }
 
-test "the largest box's last millisecond isn't refused here" {
+test "arrange accepts a song that ends in the largest box's last millisecond" {
   expect misfits_in(:arrange, "phrase a\npause 10\nphrase b\n2x pause {each(230395, 230396)}") == []
 }
 
@@ -72,7 +72,9 @@ test "at any step, a phrase is past the largest box from half a step after its e
     == [misfit_at(6, "b", :past_largest_box)]
 }
 
-test "it refuses just the lines that a plain version does, and places the rest alike" (seed: Int) {
+test "arrange refuses just the lines that a plain version does, and places the rest alike" (
+  seed: Int,
+) {
   written = song.parse(samples.varied_text(seed))
   expected = plain.out_of_reach(written)
   arranged = arrange(written) catch Impossible(impossible) {
@@ -91,7 +93,7 @@ test "a phrase that's too long for any box doesn't change the verdict on those b
   expect misfits_in(:arrange, text) == plain.out_of_reach(song.parse(text))
 }
 
-test "the same, with ranges" (seed: Int) {
+test "with ranges, the phrases before one too long for any box get the plain verdict" (seed: Int) {
   text = samples.with_ranges(samples.overlong_text(seed), seed)
   expect misfits_in(:arrange, text)
       .filter(found => found.reason is not :no_room(_, _, _) | :out_of_tracks(_, _))

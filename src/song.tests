@@ -1,6 +1,6 @@
 import ./follower { Follower }
 
-test "each gesture, with repeats and comments" {
+test "each gesture is read, with repeats and comments" {
   song = parse("""
     # A test.
     phrase first call  # It's short.
@@ -24,7 +24,7 @@ test "each gesture, with repeats and comments" {
   expect song.phrases[1].lines[0].gestures == [Gesture { sound: :trill(1760, 3520, 8), ms: 400 }]
 }
 
-test "each setting" {
+test "each number in the settings is read into its own field of the box" {
   song = parse("tracks 3\nstep 4\nshift 5\nclimb 6\nfall 7\nbellows 8\nphrase a\npause 9")
   expect song.machine == Machine {
     tracks: 3,
@@ -103,7 +103,7 @@ test "changes is a setting like the others, but takes a word" {
   expect complaint("phrase a\nchanges fixed") == "2: settings have to come before the first phrase"
 }
 
-test "no text makes it panic" (text: Text) {
+test "no text makes the reader panic" (text: Text) {
   _ = complaint(text)
   _ = complaint("phrase a\n{text}")
 }

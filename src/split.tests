@@ -90,7 +90,7 @@ fn expect_plain_verdict(text: Str) {
 
 type SlowClimb = Int where 2 <= it <= 15
 
-test "it finds the fewest tracks, and refuses only what has no split" (
+test "the search finds the fewest tracks, and refuses only what has no split" (
   parts: List<Part>,
   shift: ShiftSteps,
   climb: SlowClimb,
@@ -100,7 +100,7 @@ test "it finds the fewest tracks, and refuses only what has no split" (
   expect_plain_verdict(text)
 }
 
-test "the same, for varied songs in small boxes" (seed: Int) {
+test "varied songs in small boxes get the fewest tracks, or the plain refusal" (seed: Int) {
   expect_plain_verdict(samples.varied_text(seed))
 }
 

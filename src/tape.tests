@@ -23,7 +23,7 @@ test "notes that touch are slurred, and the second starts on time" {
   expect strips.valve.heights == [0, 15, 30, 45, 45, 45, 23, 0]
 }
 
-test "a song of silence" {
+test "a song of silence keeps the valve shut" {
   expect tape_of("phrase a\npause 10").valve.heights == [0, 0, 0]
 }
 
@@ -136,12 +136,12 @@ test "the piston parks from the first change in a silence to the last" {
   expect piston[720..731] == List.filled_by(11, i => u8(170 - 17 * i))
 }
 
-test "it parks after the last sound, wherever in the turn the song ends" {
+test "the piston parks after the last sound, wherever in the turn the song ends" {
   strips = tape_of("changes fixed\nphrase a\nslide C7 C6 900{each("", ", pause 5", ", pause 900")}")
   expect strips.piston.heights[180..] == List.filled_by(181, i => u8(min(i, 170)))
   expect strips.valve.heights[180..].all(height => height == 0)
 }
 
-test "in a silent song, it parks at 0" {
+test "in a silent song, the piston parks at 0" {
   expect tape_of("changes fixed\nphrase a\npause 1805").piston.heights == List.filled(721, u8(0))
 }

@@ -2,7 +2,7 @@
 import server/scenarios { CommandResult, run_command, write_file }
 import ../main { bad_input, with_tool }
 
-test "input that can't be used" with scenarios {
+test "a song that can't be read exits with 2, and says why" with scenarios {
   with_tool(() => {
     write_file("binary", [u8(255)])
     expect run_command("cams binary") == bad_input("the song isn't UTF-8 text")

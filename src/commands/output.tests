@@ -14,7 +14,7 @@ test "--out may not be the song, which is left as it was" with scenarios {
   })
 }
 
-test "output that can't be written" with scenarios {
+test "--out in a missing folder exits with 3" with scenarios {
   with_tool(() => {
     expect run_command("cams song -o missing/out").exit_code == 3
   })

@@ -19,7 +19,8 @@ test "an impossible song names its phrases, and leaves the output alone" with sc
   })
 }
 
-test "each of the other refusals names all its phrases, and says why" with scenarios {
+test "a refusal for air, tracks, a pause or length names all its phrases, and says why"
+    with scenarios {
   with_tool(() => {
     calls = "phrase a\nnote C7 1500, pause 100\nphrase b\nnote C7 1500, pause 100"
     expect refusal_of("bellows 5\n{calls}") == """
@@ -191,7 +192,7 @@ test "a rest fills the bellows for the next note" with scenarios {
   })
 }
 
-test "after a much longer rest, the spring is too tired for that note" with scenarios {
+test "after a very long rest, the spring is too tired for a long note" with scenarios {
   with_tool(() => {
     expect refusal_of("bellows 8\nphrase a\nnote C7 900, pause 5000, note C7 1450\n") == """
       songbird: line 2: phrase "a" is impossible to fit: the bellows run out of air at 7065 ms
