@@ -99,6 +99,28 @@ proof fn cue_is_within_song(strips: Tape, arranged: Score, at: Int) {
   require valve_plays_cue(strips.valve.heights, arranged, at)
   claim piston_plays_cue(strips.piston.heights[..arranged.steps() + 1], arranged, at)
   claim valve_plays_cue(strips.valve.heights[..arranged.steps() + 1], arranged, at)
+
+  (cues, last) = (arranged.cues, arranged.steps())
+
+  // Without this step, the search for a proof doesn't always find one.
+  if path_at(cues, at) is some(path) {
+    (next, start, end) = (path_at(cues, at + 1), cues[at].start, cues[at].end)
+    prove end <= last
+    sound_is_within(strips.piston.heights, last, arranged.follower, path, next, start, end)
+  }
+}
+
+proof fn sound_is_within(
+  piston: [Height],
+  last: Int,
+  lever: Follower,
+  path: Path,
+  next: Path?,
+  start: Int,
+  end: Int,
+) {
+  require end <= last < piston.size, faithful.piston_plays(piston, lever, path, next, start, end)
+  claim faithful.piston_plays(piston[..last + 1], lever, path, next, start, end)
 }
 
 fn piston_profile(arranged: Score) -> Profile {
