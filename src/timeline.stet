@@ -85,7 +85,7 @@ fn Timeline.end(self) -> Mark {
 // The piston starts at the song's first pitch, or at 0 if there's none.
 fn Timeline.start_height(self) -> Height {
   proved require is_all_playable(self)
-  claim result == faithful.park_height(@gestures) by { parks_at_first_pitch(self) }
+  claim result == faithful.park_height(@gestures)
 
   // A song starts with a sound, or else with the silence before one.
   first = demand_at(@entries, if demand_at(@entries, 0) is :silence { 1 } else { 0 })
@@ -120,7 +120,6 @@ fn Timeline.add(edit self, phrase: Size, line_number: Int, gesture: Gesture) {
   @marks = proof_only(@marks + [end])
   @firsts = proof_only(@firsts[..@entries.size] + [@gestures.size])
   proof rounds_to_nearest(@gestures, @box.step_ms)
-  prove @gestures[..before.size + 1] == @gestures and @gestures[..before.size] == before
   prove start == (old @marks)[before.size] and is_joined == joins(@gestures, before.size)
 }
 

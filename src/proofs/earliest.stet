@@ -96,10 +96,14 @@ proof fn gesture_leaves_room(timeline: Timeline, park: Park, times: [Size], at: 
   entry = timeline.marks[at + 1].entries - 1
   prove is_in_its_entry(timeline.firsts, entry + 1, at)
   has_paths_of_gestures(timeline, entry)
+
+  // The gestures' timing agrees with the times at both ends of the entry.
   starts_with_entry(timeline, times, entry)
   starts_with_entry(timeline, times, entry + 1)
   prove entry_fits(timeline.entries, entry, times[entry], times[entry + 1], park, box.follower)
   prove gestures[at].sound == timeline.entries[entry].sound
+
+  // A silence that starts with this gesture is just its entry.
   prove every to: Int {
     if faithful.is_silence(gestures, at, to) {
       at == timeline.firsts[entry] and to == timeline.firsts[entry + 1]

@@ -173,10 +173,7 @@ proof fn cues_suit_gestures(timeline: Timeline, times: [Size], park: Park?, cues
     has_cue(cues, gestures, timing_of(timeline, times), at)
   } by {
     times_gesture(timeline, times, at)
-    prove is_playable(entries, cue_count(gestures[..at + 1]) - 1, lever)
   }
 
-  claim every at in 0..cues.size { has_time(cues, at, lever) } by {
-    prove entry_fits(entries, at, times[at], times[at + 1], park, lever)
-  }
+  claim every at in 0..cues.size { has_time(cues, at, lever) }
 }
